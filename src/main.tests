@@ -1,0 +1,47 @@
+// These tests run the real server on a simulated network, disk and clock.
+import server/scenarios { TestClient, anonymous, as_user }
+
+with scenarios
+
+fn with_server(scene: fn()) {
+  scenarios.run(main, settings: ["MANAGER_NAME=marta", "MANAGER_PASSWORD=marta password"], scene)
+}
+
+fn enter(path: Str, name: Str) -> TestClient {
+  as_user(name).with_login(anonymous().post(path, "name={name}&password={name}+password", :form))
+}
+
+fn sign_up(name: Str) -> TestClient { enter("/join", name) }
+fn manager() -> TestClient { enter("/login", "marta") }
+
+const caracas = `{"stations":[`
+  + `{"name":"heroes","bays":["1","2"],"run_seconds":0,"dwell_seconds":30},`
+  + `{"name":"calle-72","bays":["1"],"run_seconds":120,"dwell_seconds":40},`
+  + `{"name":"marly","bays":["1"],"run_seconds":200,"dwell_seconds":20}]}`
+
+test "only a manager saves a corridor" {
+  with_server(() => {
+    expect anonymous().put("/corridors/caracas", caracas).status() == 401
+    expect sign_up("ann").put("/corridors/caracas", caracas).status() == 403
+    expect manager().put("/corridors/caracas", caracas).status() == 201
+    expect manager().put("/corridors/caracas", caracas).status() == 200
+  })
+}
+
+test "a corridor that makes no sense is refused" {
+  with_server(() => {
+    marta = manager()
+    for (right, wrong, field) in [
+      (`"marly"`, `"heroes"`, "stations"),
+      (`"marly"`, `"Marly"`, "stations[2].name"),
+      (`["1","2"]`, `["1","1"]`, "stations[0].bays"),
+      (`["1","2"]`, `[]`, "stations[0].bays"),
+      (`"run_seconds":0`, `"run_seconds":5`, "stations"),
+      (`"run_seconds":120`, `"run_seconds":0`, "stations"),
+      (`"dwell_seconds":40`, `"dwell_seconds":0`, "stations[1].dwell_seconds"),
+    ] {
+      reply = marta.put("/corridors/caracas", caracas.replace(right, wrong))
+      expect reply.status() == 400 and reply.text_at("field") == field
+    }
+  })
+}
