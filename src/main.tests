@@ -1,5 +1,5 @@
 // These tests run the real server on a simulated network, disk and clock.
-import server/scenarios { TestClient, anonymous, as_user }
+import server/scenarios { TestClient, anonymous, as_user, kill, start }
 
 with scenarios
 
@@ -43,5 +43,22 @@ test "a corridor that makes no sense is refused" {
       reply = marta.put("/corridors/caracas", caracas.replace(right, wrong))
       expect reply.status() == 400 and reply.text_at("field") == field
     }
+  })
+}
+
+test "any member reads the corridors, even after a crash" {
+  with_server(() => {
+    for name in ["suba", "caracas"] { _ = manager().put("/corridors/{name}", caracas) }
+    ann = sign_up("ann")
+    kill()
+    start([])
+    expect ann.get("/corridors/caracas").body == caracas
+    expect ann.get("/corridors/americas").status() == 404
+    expect anonymous().get("/corridors/caracas").status() == 401
+
+    first_page = ann.get("/corridors?limit=1")
+    expect first_page.json_at("corridors") == `["caracas"]`
+    expect ann.get("/corridors?from={first_page.text_at("next")}").body
+      == `{"corridors":["suba"],"next":null}`
   })
 }
