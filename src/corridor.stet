@@ -33,6 +33,39 @@ pub type Stations = List<Station>
 // One direction of travel.
 pub data Corridor is Json { stations: Stations }
 
+// A route may start at any station, and so the longest one sets this range.
+pub type TripSecond = Int where -3_600 <= it <= 100 * (86_400 + 3_600)
+
+// When a bus holds a bay, in seconds after it leaves its first stop. It arrives at that one before
+// it leaves, so there `arrives_after` is negative.
+pub data Timing { arrives_after: TripSecond, dwell: DwellSeconds }
+
+// A station where a route stops, with the bays that it could use.
+pub data Stop { station: Name, bays: Bays, timing: Timing }
+
+// The name at this position isn't that of a station after the stop before it.
+pub data MisplacedStop { position: Int }
+
+// Times a bus that stops at just these stations. It loses no time at those that it passes.
+pub fn Corridor.stops(self, names: [Name]) -> List<Stop> {
+  claim if succeeds {
+    result.size == names.size and every i, stop in result { stop.station == names[i] }
+  }
+
+  var stops = List<Stop>(), elapsed = 0
+  for station in @stations {
+    elapsed += station.run_seconds
+    if stops.size == names.size or station.name != names[stops.size] { continue }
+    if stops.is_empty() { elapsed = -station.dwell_seconds }
+    timing = Timing { arrives_after: elapsed, dwell: station.dwell_seconds }
+    stops.push(Stop { station: station.name, bays: station.bays, timing })
+    elapsed += station.dwell_seconds
+  }
+
+  if stops.size < names.size { fail MisplacedStop { position: stops.size } }
+  stops
+}
+
 pub fn are_distinct(names: [Name]) -> Bool {
   every i in 0..names.size {
     every j in 0..i { names[i] != names[j] }
