@@ -1,0 +1,133 @@
+// A route as it's booked, and the check that it shares no bay with another bus.
+import ./corridor { Corridor, Name, Timing }
+import ./pattern { day, Collision }
+import ./schedule { Schedule }
+
+// Every trip of a route makes the same calls, so it uses one bay at a station all day.
+pub data Call { station: Name, bay: Name, timing: Timing }
+
+pub data Route { planner: Text, corridor: Name, schedule: Schedule, calls: List<Call> }
+  where every i in 0..calls.size {
+    every j in 0..i { calls[i].station != calls[j].station }
+  }
+
+// Whether the route uses the corridor's bays, running times and stopping times.
+pub fn Route.follows(self, corridor: Corridor) -> Bool {
+  stops = corridor.stops(@calls.map(call => call.station)) catch _ { return false }
+  every i, call in @calls {
+    stops[i].bays.has(call.bay) and stops[i].timing == call.timing
+  }
+}
+
+// One trip of one day's service. Day 0 is any day that you like, and the others count from it.
+pub spec data Bus { service_day: Int, trip: Int }
+
+// Whether this bus of the route is making the call during that second, counted from day 0.
+pub spec fn Route.is_at(self, call: Call, bus: Bus, second: Int) -> Bool {
+  start = bus.service_day * day + @schedule.hours.from + @schedule.shift
+  arrival = start + bus.trip * @schedule.headway + call.timing.arrives_after
+  @schedule.runs(bus.trip) and arrival <= second < arrival + call.timing.dwell
+}
+
+// What must never happen: two buses in one bay in the same second.
+pub spec data Meeting { call: Call, bus: Bus, other_call: Call, other_bus: Bus, second: Int }
+
+pub spec fn Meeting.happens(self, route: Route, other: Route) -> Bool {
+  route.calls.has(@call)
+    and other.calls.has(@other_call)
+    and @call.station == @other_call.station
+    and @call.bay == @other_call.bay
+    and route.is_at(@call, @bus, @second)
+    and other.is_at(@other_call, @other_bus, @second)
+}
+
+pub fn Route.is_clear_of(self, other: Route) -> Bool {
+  claim result == every meeting: Meeting { not meeting.happens(self, other) }
+
+  for i, call in @calls {
+    invariant every meeting: Meeting {
+      not (meeting.happens(self, other) and @calls[..i].has(meeting.call))
+    }
+
+    if not @is_clear_at(call, other) { return false }
+  }
+
+  true
+}
+
+fn Route.is_clear_at(self, call: Call, other: Route) -> Bool {
+  proved require @calls.has(call)
+  claim result
+    == every meeting: Meeting { not (meeting.happens(self, other) and meeting.call == call) }
+
+  other_call = other.calls.first_where(it => it.station == call.station) else return true
+  if other_call.bay != call.bay { return true }
+
+  (mine, theirs) = (@schedule.pattern(call.timing), other.schedule.pattern(other_call.timing))
+  if mine.first_collision(theirs) is some(found) {
+    prove meeting_of(found, call, other_call).happens(self, other)
+    return false
+  }
+
+  prove every meeting: Meeting {
+    if meeting.happens(self, other) and meeting.call == call { false }
+  } by {
+    prove meeting.other_call == other_call
+    prove collision_of(meeting).is_between(mine, theirs)
+  }
+
+  true
+}
+
+pub fn Route.is_clear_of_itself(self) -> Bool {
+  claim result == every meeting: Meeting {
+    meeting.bus == meeting.other_bus or not meeting.happens(self, self)
+  }
+
+  for i, call in @calls {
+    invariant every meeting: Meeting {
+      meeting.bus == meeting.other_bus
+        or not (meeting.happens(self, self) and @calls[..i].has(meeting.call))
+    }
+
+    mine = @schedule.pattern(call.timing)
+    if mine.first_collision_with_itself() is some(found) {
+      prove meeting_of(found, call, call).happens(self, self)
+      return false
+    }
+
+    prove every meeting: Meeting {
+      if meeting.happens(self, self) and meeting.call == call { meeting.bus == meeting.other_bus }
+    } by {
+      prove meeting.other_call == call
+      prove collision_of(meeting).is_between(mine, mine)
+    }
+  }
+
+  true
+}
+
+spec fn meeting_of(collision: Collision, call: Call, other_call: Call) -> Meeting {
+  Meeting {
+    call,
+    bus: Bus { service_day: 0, trip: collision.trip },
+    other_call,
+    other_bus: Bus { service_day: collision.other_day, trip: collision.other_trip },
+    second: collision.second,
+  }
+}
+
+// Every day is alike, so a meeting on any day has its twin in today's service.
+spec fn collision_of(meeting: Meeting) -> Collision {
+  require 0 <= meeting.bus.trip < day,
+    0 <= meeting.other_bus.trip < day,
+    -1_000 <= meeting.other_bus.service_day - meeting.bus.service_day <= 1_000,
+    -day <= meeting.second - meeting.bus.service_day * day <= 1_000 * day
+
+  Collision {
+    second: meeting.second - meeting.bus.service_day * day,
+    trip: meeting.bus.trip,
+    other_day: meeting.other_bus.service_day - meeting.bus.service_day,
+    other_trip: meeting.other_bus.trip,
+  }
+}

@@ -1,0 +1,25 @@
+// Corridors and routes for the tests.
+import ./corridor { Corridor, Name, Station }
+import ./pattern { Headway }
+import ./route { Call, Route }
+import ./schedule { Hours, Schedule, SecondOfDay }
+
+pub fn short_corridor() -> Corridor {
+  Corridor {
+    stations: [
+      Station { name: "a", bays: ["1", "2"], run_seconds: 0, dwell_seconds: 30 },
+      Station { name: "b", bays: ["1", "2"], run_seconds: 100, dwell_seconds: 20 },
+    ],
+  }
+}
+
+// One of Ann's routes on that corridor, which runs all day and uses these bays at a and at b.
+pub fn all_day_route(headway: Headway, shift: SecondOfDay, bays: [Name]) -> Route {
+  var calls = List<Call>()
+  for i, stop in short_corridor().stops(["a", "b"]) {
+    calls.push(Call { station: stop.station, bay: bays[i], timing: stop.timing })
+  }
+
+  schedule = Schedule { hours: Hours { from: 0, until: 0 }, headway, shift }
+  Route { planner: "ann", corridor: "short", schedule, calls }
+}
