@@ -1,6 +1,15 @@
 // Who may do what. A higher role includes the lower ones, and anyone who joins starts at 0.
 import server/http
+import server/saved_state { Tx }
+import ./route { Route }
 
+pub const planner_role = 1
 pub const manager_role = 2
 
 pub type Manager = http.Staff<Text>
+
+pub fn may_book(tx: Tx, route: Route) -> Bool {
+  tx.role >= planner_role and route.planner == tx.user_id
+}
+
+pub fn may_cancel(tx: Tx, route: Route) -> Bool { may_book(tx, route) or tx.role >= manager_role }

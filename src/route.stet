@@ -43,6 +43,9 @@ pub spec fn Meeting.happens(self, route: Route, other: Route) -> Bool {
 
 pub fn Route.is_clear_of(self, other: Route) -> Bool {
   claim result == every meeting: Meeting { not meeting.happens(self, other) }
+  claim if result {
+    every meeting: Meeting { not meeting.happens(other, self) }
+  }
 
   for i, call in @calls {
     invariant every meeting: Meeting {
@@ -50,6 +53,10 @@ pub fn Route.is_clear_of(self, other: Route) -> Bool {
     }
 
     if not @is_clear_at(call, other) { return false }
+  }
+
+  prove every meeting: Meeting { not meeting.happens(other, self) } by {
+    prove not meeting.swapped().happens(self, other)
   }
 
   true
@@ -105,6 +112,16 @@ pub fn Route.is_clear_of_itself(self) -> Bool {
   }
 
   true
+}
+
+spec fn Meeting.swapped(self) -> Meeting {
+  Meeting {
+    call: @other_call,
+    bus: @other_bus,
+    other_call: @call,
+    other_bus: @bus,
+    second: @second,
+  }
 }
 
 spec fn meeting_of(collision: Collision, call: Call, other_call: Call) -> Meeting {

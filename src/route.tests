@@ -1,3 +1,4 @@
+import ./corridor { Station }
 import ./samples { all_day_route, short_corridor }
 
 test "routes clash only where they share a bay" {
@@ -19,10 +20,10 @@ test "a route follows a corridor that has its stations, bays and times" {
 
   var changed = short_corridor()
   changed.stations[1] = match each(0..4) {
-    0 => corridor.Station { ..changed.stations[1], name: "c" }
-    1 => corridor.Station { ..changed.stations[1], bays: ["1"] }
-    2 => corridor.Station { ..changed.stations[1], run_seconds: 101 }
-    else => corridor.Station { ..changed.stations[1], dwell_seconds: 19 }
+    0 => Station { ..changed.stations[1], name: "c" }
+    1 => Station { ..changed.stations[1], bays: ["1"] }
+    2 => Station { ..changed.stations[1], run_seconds: 101 }
+    else => Station { ..changed.stations[1], dwell_seconds: 19 }
   }
 
   expect not route.follows(changed)

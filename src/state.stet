@@ -3,20 +3,121 @@ import server/saved_state { Tx }
 import server/store
 import ./access { manager_role }
 import ./corridor { Corridor }
+import ./route { Meeting, Route }
 
 const max_corridors = 1_000
+const max_routes = 1_000
 
-pub type State { pub corridors: store.Table<Text, Corridor> = store.Table() }
+// Both tables are keyed by name.
+pub type State {
+  pub corridors: store.Table<Text, Corridor> = store.Table(),
+  pub routes: store.Table<Text, Route> = store.Table(),
+}
+
 pub State is store.Tables
 
 pub const database = saved_state.Database<State>.new()
+
+// No two buses, of one route or of two, are ever in one bay in the same second.
+spec fn State.keeps_buses_apart(self) -> Bool {
+  every name: Text {
+    every other_name: Text {
+      if @routes.row(name) is some(route) and @routes.row(other_name) is some(other) {
+        every meeting: Meeting {
+          if meeting.happens(route, other) {
+            name == other_name and meeting.bus == meeting.other_bus
+          }
+        }
+      }
+    }
+  }
+}
+
+pub proof fn a_new_store_keeps_buses_apart() { claim State {}.keeps_buses_apart() }
+
+// Whether the route that's stored under this name is clear of every bus, including its own.
+fn State.has_room_for(self, name: Text, route: Route) -> Bool {
+  claim if result {
+    every meeting: Meeting {
+      if meeting.happens(route, route) { meeting.bus == meeting.other_bus }
+    }
+  }
+
+  claim if result {
+    every other_name: Text {
+      if other_name != name and @routes.row(other_name) is some(other) {
+        every meeting: Meeting {
+          not meeting.happens(route, other) and not meeting.happens(other, route)
+        }
+      }
+    }
+  }
+
+  for row in @routes.all() {
+    if row.key() != name and not route.is_clear_of(row.value()) { return false }
+  }
+
+  route.is_clear_of_itself()
+}
+
+// The names of this corridor's routes that it can't carry as they were booked.
+pub fn State.stranded_routes(self, corridor_name: Text) -> List<Text> {
+  corridor = @corridors.get(corridor_name)
+  var names = List<Text>()
+  for row in @routes.all() {
+    route = row.value()
+    if route.corridor == corridor_name and not (corridor is some(found) and route.follows(found)) {
+      names.push(row.key())
+    }
+  }
+
+  names
+}
 
 pub State is saved_state.Stored {
   keeps_members = true
 
   fn rules(before: State, after: State, edit tx: Tx) {
     // A new table won't compile until it's listed here.
-    State { corridors } = after
+    State { corridors, routes } = after
+
+    new_routes_are_clear = routes.all_changes(before.routes, (name, _, new_route) => {
+      after.has_room_for(name, new_route else return true)
+    })
+
+    tx.guard_rule("two buses never share a bay", new_routes_are_clear)
+
+    // That check is enough, whatever the change did.
+    proved require if before.keeps_buses_apart() and new_routes_are_clear {
+      after.keeps_buses_apart()
+    }
+
+    new_routes_follow = routes.all_changes(before.routes, (_, _, new_route) => {
+      route = new_route else return true
+      corridors.get(route.corridor) is some(corridor) and route.follows(corridor)
+    })
+
+    none_stranded = corridors.all_changes(
+      before.corridors,
+      (name, _, _) => after.stranded_routes(name).is_empty(),
+    )
+    tx.guard_rule(
+      "a route keeps to its corridor's bays and times",
+      new_routes_follow and none_stranded,
+    )
+
+    is_permitted = routes.all_changes(before.routes, (_, old_route, new_route) => {
+      match (old_route, new_route) {
+        (none, some(route)) => access.may_book(tx, route)
+        (some(route), none) => access.may_cancel(tx, route)
+        else => false
+      }
+    })
+
+    tx.guard_rule(
+      "a route is only booked by its planner, or canceled by them or a manager",
+      is_permitted,
+    )
 
     by_manager = corridors.all_changes(before.corridors, (_, _, _) => tx.role >= manager_role)
     tx.guard_rule("only a manager changes a corridor", by_manager)
@@ -25,6 +126,12 @@ pub State is saved_state.Stored {
       "there are at most 1,000 corridors",
       corridors.size() <= max_corridors,
       message: "There are too many corridors.",
+    )
+
+    tx.guard_rule(
+      "there are at most 1,000 routes",
+      routes.size() <= max_routes,
+      message: "There are too many routes.",
     )
   }
 }

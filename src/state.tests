@@ -1,6 +1,6 @@
 // These tests break each rule in `State.rules` on purpose. The HTTP routes never do, so nothing
 // else would notice if a rule were weakened or removed.
-import ./corridor { Station }
+import ./samples { all_day_route, short_corridor }
 
 // Returns the rule that stops this user from making the edit, or "" if none does.
 fn broken_rule(before: State, user: Str, role: Int, make_edit: fn(edit State)) -> Text {
@@ -8,15 +8,6 @@ fn broken_rule(before: State, user: Str, role: Int, make_edit: fn(edit State)) -
   make_edit(edit after)
   saved_state.run_rules(before, after, edit tx)
   tx.broken_rule?.text() else ""
-}
-
-fn short_corridor() -> Corridor {
-  Corridor {
-    stations: [
-      Station { name: "a", bays: ["1", "2"], run_seconds: 0, dwell_seconds: 30 },
-      Station { name: "b", bays: ["1"], run_seconds: 100, dwell_seconds: 20 },
-    ],
-  }
 }
 
 fn add_corridors(edit state: State, count: Int) {
@@ -33,4 +24,70 @@ test "there are at most 1,000 corridors" {
   expect broken_rule(State {}, "marta", 2, state => add_corridors(edit state, 1_000)) == ""
   expect broken_rule(State {}, "marta", 2, state => add_corridors(edit state, 1_001))
     == "There are too many corridors."
+}
+
+// Ann's route b1 leaves every five minutes from midnight, and uses bay 1 at both stations.
+fn with_one_route() -> State {
+  var state = State {}
+  state.corridors.put("short", short_corridor())
+  state.routes.put("b1", all_day_route(300, 0, ["1", "1"]))
+  state
+}
+
+fn rule_against_booking(route: Route, user: Str = "ann", role: Int = 1) -> Text {
+  broken_rule(with_one_route(), user, role, state => state.routes.put("b2", route))
+}
+
+const apart = "two buses never share a bay"
+const on_corridor = "a route keeps to its corridor's bays and times"
+const permitted = "a route is only booked by its planner, or canceled by them or a manager"
+
+test "two buses never share a bay" {
+  expect rule_against_booking(all_day_route(300, 30, ["1", "1"])) == ""
+  expect rule_against_booking(all_day_route(300, 29, ["1", "1"])) == apart
+  expect rule_against_booking(all_day_route(29, 0, ["2", "2"])) == apart
+
+  add_twins = broken_rule(with_one_route(), "ann", 1, state => {
+    for name in ["b2", "b3"] { state.routes.put(name, all_day_route(300, 0, ["2", "2"])) }
+  })
+
+  expect add_twins == apart
+}
+
+test "a route keeps to its corridor's bays and times" {
+  expect rule_against_booking(all_day_route(300, 0, ["2", "3"])) == on_corridor
+  expect rule_against_booking(Route { ..all_day_route(300, 0, ["2", "2"]), corridor: "gone" })
+    == on_corridor
+  expect broken_rule(with_one_route(), "marta", 2, state => state.corridors.remove("short"))
+    == on_corridor
+}
+
+test "a route is only booked by its planner, or canceled by them or a manager" {
+  route = all_day_route(300, 0, ["2", "2"])
+  expect rule_against_booking(route, "ann", 0) == permitted
+  expect rule_against_booking(route, "bo", 1) == permitted
+  expect broken_rule(with_one_route(), "ann", 1, state => state.routes.put("b1", route))
+    == permitted
+
+  for (user, role, rule) in [
+    ("ann", 1, ""),
+    ("marta", 2, ""),
+    ("ann", 0, permitted),
+    ("bo", 1, permitted),
+  ] {
+    expect broken_rule(with_one_route(), user, role, state => state.routes.remove("b1")) == rule
+  }
+}
+
+test "there are at most 1,000 routes" {
+  var before = with_one_route()
+  for i in 1..each(999, 1_000) {
+    before.routes.put("r{i}", all_day_route(86_400, 30 * i, ["2", "2"]))
+  }
+
+  rule = broken_rule(before, "ann", 1, state => {
+    state.routes.put("last", all_day_route(86_400, 0, ["2", "2"]))
+  })
+
+  expect rule == if before.routes.size() == 999 { "" } else { "There are too many routes." }
 }
