@@ -62,3 +62,17 @@ test "any member reads the corridors, even after a crash" {
       == `{"corridors":["suba"],"next":null}`
   })
 }
+
+test "only a manager says who is a planner" {
+  with_server(() => {
+    (ann, marta) = (sign_up("ann"), manager())
+    expect ann.put("/planners/ann", "").status() == 403
+    expect marta.put("/planners/nobody", "").status() == 404
+    expect marta.put("/planners/ann", "").status() == 204
+    expect anonymous().post("/login", "name=ann&password=ann+password", :form).int_at("role") == 1
+    expect ann.delete("/planners/ann").status() == 403
+    expect marta.delete("/planners/ann").status() == 204
+    expect anonymous().post("/login", "name=ann&password=ann+password", :form).int_at("role") == 0
+    expect marta.delete("/planners/marta").status() == 403
+  })
+}
