@@ -1,11 +1,13 @@
 // Who may do what. A higher role includes the lower ones, and anyone who joins starts at 0.
 import server/http
 import server/saved_state { Tx }
+import server/verbs
 import ./route { Route }
 
 pub const planner_role = 1
 pub const manager_role = 2
 
+pub type Planner = verbs.HasRole<Text, planner_role>
 pub type Manager = http.Staff<Text>
 
 pub fn may_book(tx: Tx, route: Route) -> Bool {

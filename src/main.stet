@@ -12,11 +12,13 @@ import server/saved_state
 import ./access { manager_role }
 import ./accounts
 import ./corridor_api
+import ./route_api
 import ./state { database }
 
 fn add_routes(edit router: http.Router<Text>) {
   accounts.add_routes(edit router)
   corridor_api.add_routes(edit router)
+  route_api.add_routes(edit router)
   router.health("/healthz", () => true)
 }
 

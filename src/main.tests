@@ -1,5 +1,7 @@
 // These tests run the real server on a simulated network, disk and clock.
-import server/scenarios { TestClient, anonymous, as_user, kill, start }
+import json
+import tasks
+import server/scenarios { Reply, TestClient, anonymous, as_user, kill, start }
 
 with scenarios
 
@@ -74,5 +76,131 @@ test "only a manager says who is a planner" {
     expect marta.delete("/planners/ann").status() == 204
     expect anonymous().post("/login", "name=ann&password=ann+password", :form).int_at("role") == 0
     expect marta.delete("/planners/marta").status() == 403
+  })
+}
+
+fn planner(name: Str) -> TestClient {
+  client = sign_up(name)
+  expect manager().put("/planners/{name}", "").status() == 204
+  client
+}
+
+// Starts a server that has the corridor, and passes the scene a planner called Ann.
+fn with_corridor(scene: fn(TestClient)) {
+  with_server(() => {
+    expect manager().put("/corridors/caracas", caracas).status() == 201
+    scene(planner("ann"))
+  })
+}
+
+fn route_json(
+  name: Str,
+  headway: Int = 300,
+  from: Str = "05:00",
+  until: Str = "23:00",
+  stops: List<Text> = ["heroes", "calle-72", "marly"],
+  max_shift: Int = 86_399,
+  corridor: Str = "caracas",
+) -> Text {
+  json.object()
+    .put("name", name)
+    .put("corridor", corridor)
+    .put("stops", stops)
+    .put("headway_seconds", headway)
+    .put("from", from)
+    .put("until", until)
+    .put("max_shift_seconds", max_shift)
+    .finish()
+}
+
+test "a planner gets a timetable, which survives a crash" {
+  with_corridor(ann => {
+    reply = ann.post("/routes", route_json("b1", stops: ["heroes", "marly"]))
+    expect reply.status() == 201
+    expect reply.body
+      == `{"name":"b1","corridor":"caracas","from":"05:00:00","until":"23:00:00",`
+        + `"headway_seconds":300,"shift_seconds":0,"trip_count":216,"stops":[`
+        + `{"station":"heroes","bay":"1","first":{"arrives":"04:59:30","departs":"05:00:00"},`
+        + `"last":{"arrives":"22:54:30","departs":"22:55:00"}},`
+        + `{"station":"marly","bay":"1","first":{"arrives":"05:05:20","departs":"05:05:40"},`
+        + `"last":{"arrives":"23:00:20","departs":"23:00:40"}}]}`
+
+    kill()
+    start([])
+    expect ann.get("/routes/b1").body == reply.body
+    expect ann.post("/routes", route_json("b1")).text_at("error") == "name_taken"
+  })
+}
+
+test "a second route takes a free bay, or else is shifted until it's clear" {
+  with_corridor(ann => {
+    _ = ann.post("/routes", route_json("b1"))
+    express = ann.post("/routes", route_json("b2", stops: ["heroes", "marly"]))
+    expect express.int_at("shift_seconds") == 0 and express.text_at("stops.0.bay") == "2"
+    expect ann.post("/routes", route_json("b3", 600, max_shift: 39)).status() == 409
+    expect ann.post("/routes", route_json("b3", 600)).int_at("shift_seconds") == 40
+  })
+}
+
+test "corridors that list the same bay share it" {
+  with_corridor(ann => {
+    _ = manager().put("/corridors/branch", caracas.replace("heroes", "polo"))
+    _ = ann.post("/routes", route_json("b1"))
+    reply = ann.post("/routes", route_json("c1", stops: ["polo", "calle-72"], corridor: "branch"))
+    expect reply.int_at("shift_seconds") == 40
+  })
+}
+
+test "only a planner books, and only what makes sense" {
+  with_corridor(ann => {
+    expect sign_up("bo").post("/routes", route_json("b1")).status() == 403
+    for (body, field) in [
+      (route_json("B 1"), "name"),
+      (route_json("b1", corridor: "suba"), "corridor"),
+      (route_json("b1", stops: ["heroes"]), "stops"),
+      (route_json("b1", stops: ["marly", "heroes"]), "stops[1]"),
+      (route_json("b1", 0), "headway_seconds"),
+      (route_json("b1", from: "25:00"), "from"),
+      (route_json("b1", until: "23:00:00.5"), "until"),
+      (route_json("b1", max_shift: -1), "max_shift_seconds"),
+    ] {
+      reply = ann.post("/routes", body)
+      expect reply.status() == 400 and reply.text_at("field") == field
+    }
+  })
+}
+
+// There's room for two of these routes, 40 seconds apart.
+test "planners who book at the same time get different slots, or are refused" {
+  with_corridor(ann => {
+    planners = [ann, planner("bo"), planner("cy")]
+    replies = simulate(only: [], () => {
+      tasks.map_index(3, i => planners[i].post("/routes", route_json("b{i}", 100)))
+    })
+
+    expect replies.map(reply => reply.status()).sorted() == [201, 201, 409]
+    booked = replies.filter(reply => reply.status() == 201)
+    expect booked.map(reply => reply.int_at("shift_seconds")).sorted() == [0, 40]
+  })
+}
+
+fn book_once(client: TestClient, name: Str) -> Reply {
+  client.with_header("idempotency-key", name).post("/routes", route_json(name, 100))
+}
+
+// This runs with a crash, a power loss, a full disk or a failed sync at each write in turn.
+test "whatever fails, a timetable that was sent is kept, and a retry gets the same one" {
+  with_corridor(ann => {
+    replies = simulate(() => tasks.map_index(2, i => book_once(ann, "b{i}")))
+    for i, reply in replies {
+      if reply.end is :status(201) { expect ann.get("/routes/b{i}").body == reply.body }
+    }
+
+    retries = [book_once(ann, "b0"), book_once(ann, "b1")]
+    for i, retry in retries {
+      expect retry.status() == 201 and ann.get("/routes/b{i}").body == retry.body
+    }
+
+    expect retries.map(reply => reply.int_at("shift_seconds")).sorted() == [0, 40]
   })
 }

@@ -1,0 +1,44 @@
+// Turns a planner's request into a route that fits.
+import error
+import json { Json }
+import time
+import ./corridor { Name }
+import ./pattern { day, Headway }
+import ./route { Route }
+import ./schedule { Hours, SecondOfDay }
+import ./search { Search }
+import ./state { State }
+import ./traffic { Traffic }
+
+pub type ClockTime = time.TimeOfDay where it.ms == 0, "must be a whole second"
+pub type StopNames = List<Name> where 2 <= it.size <= 100, "must list 2 to 100 stations"
+
+pub data RouteRequest is Json {
+  name: Name,
+  corridor: Name,
+  stops: StopNames,
+  headway_seconds: Headway,
+  from: ClockTime,
+  until: ClockTime,
+  max_shift_seconds: SecondOfDay = day - 1,
+}
+
+fn RouteRequest.hours(self) -> Hours {
+  Hours { from: @from.ms_since_midnight() / 1_000, until: @until.ms_since_midnight() / 1_000 }
+}
+
+// Returns none if nothing fits. Fails if the request doesn't suit its corridor.
+pub fn plan(state: State, planner: Str, asked: RouteRequest) -> Route? {
+  corridor = error.check_field("corridor", state.corridors.get(asked.corridor), "isn't a corridor")
+  stops = corridor.stops(asked.stops) catch e {
+    refusal = error.bad_request("must be a station of the corridor, after the stop before it")
+    fail error.with_field(refusal, "stops[{e.position}]")
+  }
+
+  var traffic = Traffic()
+  for row in state.routes.all() { traffic.add(row.key(), row.value()) }
+
+  search = Search(stops, asked.hours(), asked.max_shift_seconds, traffic)
+  fit = try search.fit(asked.headway_seconds)
+  Route { planner, corridor: asked.corridor, schedule: fit.schedule, calls: fit.calls }
+}

@@ -1,0 +1,27 @@
+// The HTTP routes for bus routes.
+import error
+import server/http { Request, Response, SignedIn }
+import server/verbs { Verbs }
+import ./access { Planner }
+import ./corridor { Name }
+import ./planning { RouteRequest }
+import ./state { database }
+import ./timetable { Timetable }
+
+pub fn add_routes(edit router: http.Router<Text>) {
+  router.write("POST /routes", book)
+  router.read("GET /routes/:name", show)
+}
+
+fn book(planner: Planner, request: Request, asked: RouteRequest) -> Response {
+  database.write(request, planner.caller, (state, tx) => {
+    if state.routes.has(asked.name) { fail error.conflict(code: "name_taken") }
+    route = planning.plan(state, tx.user_id, asked) else fail error.conflict(code: "no_room")
+    state.routes.insert(asked.name, route)
+    http.json_of(201, Timetable(asked.name, route))
+  })
+}
+
+fn show(_: SignedIn<Text>, request: Request, name: Name) -> Timetable {
+  database.read(request, state => Timetable(name, error.found(state.routes.get(name))))
+}

@@ -1,0 +1,52 @@
+// How a route is shown to clients.
+import json { Json }
+import ./pattern { day }
+import ./route { Call, Route }
+
+// Writes a second of a service day as an airline would, so "00:05:00+1" is just after the midnight
+// that ends that day.
+pub fn clock_time(second: Int) -> Text {
+  (days, rest) = (second.floor_div(day), second.floor_mod(day))
+  time = "{(rest / 3_600).zero_pad(2)}:{(rest / 60 % 60).zero_pad(2)}:{(rest % 60).zero_pad(2)}"
+  if days == 0 { time } else if days > 0 { "{time}+{days}" } else { "{time}{days}" }
+}
+
+pub data Timetable is Json {
+  name: Text,
+  corridor: Text,
+  from: Text,
+  until: Text,
+  headway_seconds: Int,
+  shift_seconds: Int,
+  trip_count: Int,
+  stops: List<TimetableStop>,
+}
+
+// When the day's first and last buses are in the bay. The others come between, a headway apart.
+pub data TimetableStop { station: Text, bay: Text, first: Stay, last: Stay }
+
+pub data Stay { arrives: Text, departs: Text }
+
+pub fn Timetable.new(name: Str, route: Route) -> Timetable {
+  schedule = route.schedule
+  Timetable {
+    name,
+    corridor: route.corridor,
+    from: clock_time(schedule.hours.from),
+    until: clock_time(schedule.hours.until),
+    headway_seconds: schedule.headway,
+    shift_seconds: schedule.shift,
+    trip_count: schedule.trips(),
+    stops: route.calls.map(call => TimetableStop {
+      station: call.station,
+      bay: call.bay,
+      first: stay(route, call, 0),
+      last: stay(route, call, schedule.trips() - 1),
+    }),
+  }
+}
+
+fn stay(route: Route, call: Call, trip: Int) -> Stay {
+  arrival = route.schedule.departure(trip) + call.timing.arrives_after
+  Stay { arrives: clock_time(arrival), departs: clock_time(arrival + call.timing.dwell) }
+}
