@@ -204,3 +204,43 @@ test "whatever fails, a timetable that was sent is kept, and a retry gets the sa
     expect retries.map(reply => reply.int_at("shift_seconds")).sorted() == [0, 40]
   })
 }
+
+test "a refusal shows the first collision that no bay avoids" {
+  with_corridor(ann => {
+    _ = ann.post("/routes", route_json("b1"))
+
+    // Heroes has a second bay, so the trouble starts at Calle 72, on the second trip.
+    reply = ann.post("/routes", route_json("b2", 310, from: "04:55"))
+    expect reply.status() == 409 and reply.text_at("error") == "no_room"
+    expect reply.json_at("collision")
+      == `{"station":"calle-72","bay":"1","at":"05:02:10",`
+        + `"trip":"05:00:10","other_route":"b1","other_trip":"05:00:00"}`
+    expect ann.get("/routes/b2").status() == 404
+  })
+}
+
+test "a trip past midnight is checked against the next day's service, whichever is booked first" {
+  with_corridor(ann => {
+    night = route_json("night", 600, "23:38", "23:59", max_shift: 0)
+    dawn = route_json("dawn", 600, "00:00:40", "01:00", ["calle-72", "marly"], max_shift: 0)
+    if each(true, false) {
+      _ = ann.post("/routes", dawn)
+      expect ann.post("/routes", night).json_at("collision")
+        == `{"station":"calle-72","bay":"1","at":"00:00:00+1",`
+          + `"trip":"23:58:00","other_route":"dawn","other_trip":"00:00:40+1"}`
+    } else {
+      _ = ann.post("/routes", night)
+      expect ann.post("/routes", dawn).json_at("collision")
+        == `{"station":"calle-72","bay":"1","at":"00:00:00",`
+          + `"trip":"00:00:40","other_route":"night","other_trip":"23:58:00-1"}`
+    }
+  })
+}
+
+test "a route whose buses would queue behind each other is refused" {
+  with_corridor(ann => {
+    expect ann.post("/routes", route_json("b1", 39)).json_at("collision")
+      == `{"station":"calle-72","bay":"1","at":"05:02:39",`
+        + `"trip":"05:00:39","other_route":"b1","other_trip":"05:00:00"}`
+  })
+}

@@ -80,3 +80,14 @@ pub fn Model.book(edit self, name: Str, request: ModelRequest, fit: ModelFit) {
     @booked += @stays(request, fit.shift, stop, fit.bays[i], name)
   }
 }
+
+// With no shift, the first second at which some stop has had a collision in each of its bays.
+pub fn Model.first_unavoidable_second(self, request: ModelRequest) -> Int? {
+  request.stops
+    .filter_map(stop => {
+      bays = @stations[stop].bays
+      seconds = bays.filter_map(bay => @first_shared_second(@stays(request, 0, stop, bay)))
+      if seconds.size == bays.size { seconds.max() } else { none }
+    })
+    .min()
+}

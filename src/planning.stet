@@ -1,11 +1,12 @@
-// Turns a planner's request into a route that fits.
+// Turns a planner's request into a route that fits, or else the reason that none does.
 import error
 import json { Json }
 import time
 import ./corridor { Name }
+import ./obstacle { first_obstacle, Obstacle }
 import ./pattern { day, Headway }
 import ./route { Route }
-import ./schedule { Hours, SecondOfDay }
+import ./schedule { Hours, Schedule, SecondOfDay }
 import ./search { Search }
 import ./state { State }
 import ./traffic { Traffic }
@@ -27,8 +28,13 @@ fn RouteRequest.hours(self) -> Hours {
   Hours { from: @from.ms_since_midnight() / 1_000, until: @until.ms_since_midnight() / 1_000 }
 }
 
-// Returns none if nothing fits. Fails if the request doesn't suit its corridor.
-pub fn plan(state: State, planner: Str, asked: RouteRequest) -> Route? {
+pub type Outcome = fits(Route) | no_room(Refusal)
+
+// `schedule` is what was asked for, with no shift, and `obstacle` is its first collision.
+pub data Refusal { schedule: Schedule, obstacle: Obstacle }
+
+// Fails if the request doesn't suit its corridor.
+pub fn plan(state: State, planner: Str, asked: RouteRequest) -> Outcome {
   corridor = error.check_field("corridor", state.corridors.get(asked.corridor), "isn't a corridor")
   stops = corridor.stops(asked.stops) catch e {
     refusal = error.bad_request("must be a station of the corridor, after the stop before it")
@@ -39,6 +45,17 @@ pub fn plan(state: State, planner: Str, asked: RouteRequest) -> Route? {
   for row in state.routes.all() { traffic.add(row.key(), row.value()) }
 
   search = Search(stops, asked.hours(), asked.max_shift_seconds, traffic)
-  fit = try search.fit(asked.headway_seconds)
-  Route { planner, corridor: asked.corridor, schedule: fit.schedule, calls: fit.calls }
+  if search.fit(asked.headway_seconds) is some(fit) {
+    return :fits(Route {
+      planner,
+      corridor: asked.corridor,
+      schedule: fit.schedule,
+      calls: fit.calls,
+    })
+  }
+
+  schedule = Schedule { hours: asked.hours(), headway: asked.headway_seconds, shift: 0 }
+  obstacle = first_obstacle(asked.name, stops, schedule, traffic)
+    else panic("a route that doesn't fit has a collision")
+  :no_room(Refusal { schedule, obstacle })
 }

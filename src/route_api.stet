@@ -1,12 +1,13 @@
 // The HTTP routes for bus routes.
 import error
+import json
 import server/http { Request, Response, SignedIn }
 import server/verbs { Verbs }
 import ./access { Planner }
 import ./corridor { Name }
 import ./planning { RouteRequest }
 import ./state { database }
-import ./timetable { Timetable }
+import ./timetable { NoRoom, Timetable }
 
 pub fn add_routes(edit router: http.Router<Text>) {
   router.write("POST /routes", book)
@@ -16,9 +17,13 @@ pub fn add_routes(edit router: http.Router<Text>) {
 fn book(planner: Planner, request: Request, asked: RouteRequest) -> Response {
   database.write(request, planner.caller, (state, tx) => {
     if state.routes.has(asked.name) { fail error.conflict(code: "name_taken") }
-    route = planning.plan(state, tx.user_id, asked) else fail error.conflict(code: "no_room")
-    state.routes.insert(asked.name, route)
-    http.json_of(201, Timetable(asked.name, route))
+    match planning.plan(state, tx.user_id, asked) {
+      :fits(route) => {
+        state.routes.insert(asked.name, route)
+        http.json_of(201, Timetable(asked.name, route))
+      }
+      :no_room(refusal) => http.json(409, json.encode(NoRoom(refusal)))
+    }
   })
 }
 

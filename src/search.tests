@@ -1,6 +1,7 @@
 import random
 import ./corridor { Corridor, Station }
 import ./model { Model, ModelFit, ModelRequest, ModelStation }
+import ./obstacle { first_obstacle }
 import ./route { Route }
 
 // The model is slow, so a world has few trips. A busy one has short times around midnight, and the
@@ -62,7 +63,10 @@ fn hours_of(request: ModelRequest) -> Hours {
   Hours { from: request.from, until: request.until % day }
 }
 
-test "the search books what a plain model books" (seed: u64, is_busy: Bool) {
+test "the search books what a plain model books, and finds the same first collision" (
+  seed: u64,
+  is_busy: Bool,
+) {
   var rng = random.new(seed), traffic = Traffic()
   var model = Model { stations: draw_stations(edit rng, is_busy) }
   for i in 0..8 {
@@ -74,6 +78,10 @@ test "the search books what a plain model books" (seed: u64, is_busy: Bool) {
       shift: it.schedule.shift,
       bays: it.calls.map(call => Text(call.bay)),
     }) == expected
+
+    unshifted = Schedule { hours: hours_of(request), headway: request.headway, shift: 0 }
+    obstacle = first_obstacle("r{i}", stops_of(model, request), unshifted, traffic)
+    expect obstacle?.collision.second == model.first_unavoidable_second(request)
 
     if found is some(fit) and expected is some(model_fit) {
       traffic.add("r{i}", Route {

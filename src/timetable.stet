@@ -1,6 +1,7 @@
-// How a route is shown to clients.
+// How routes and refusals are shown to clients.
 import json { Json }
 import ./pattern { day }
+import ./planning { Refusal }
 import ./route { Call, Route }
 
 // Writes a second of a service day as an airline would, so "00:05:00+1" is just after the midnight
@@ -49,4 +50,39 @@ pub fn Timetable.new(name: Str, route: Route) -> Timetable {
 fn stay(route: Route, call: Call, trip: Int) -> Stay {
   arrival = route.schedule.departure(trip) + call.timing.arrives_after
   Stay { arrives: clock_time(arrival), departs: clock_time(arrival + call.timing.dwell) }
+}
+
+// It begins with the same two fields as every other error.
+pub data NoRoom is Json {
+  error: Text = "no_room",
+  message: Text = "No shift and choice of bays keeps this route clear of every other bus.",
+  collision: FirstCollision,
+}
+
+// Each trip is named by when it leaves its first stop. All of the times count from the new route's
+// service day.
+pub data FirstCollision {
+  station: Text,
+  bay: Text,
+  at: Text,
+  trip: Text,
+  other_route: Text,
+  other_trip: Text,
+}
+
+pub fn NoRoom.new(refusal: Refusal) -> NoRoom {
+  obstacle = refusal.obstacle
+  (collision, other) = (obstacle.collision, obstacle.other)
+  NoRoom {
+    collision: FirstCollision {
+      station: obstacle.station,
+      bay: obstacle.bay,
+      at: clock_time(collision.second),
+      trip: clock_time(refusal.schedule.departure(collision.trip)),
+      other_route: other.route,
+      other_trip: clock_time(
+        collision.other_day * day + other.schedule.departure(collision.other_trip)
+      ),
+    },
+  }
 }
