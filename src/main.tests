@@ -244,3 +244,24 @@ test "a route whose buses would queue behind each other is refused" {
         + `"trip":"05:00:39","other_route":"b1","other_trip":"05:00:00"}`
   })
 }
+
+test "a refusal offers a nearby frequency, which can then be booked" {
+  with_corridor(ann => {
+    _ = ann.post("/routes", route_json("b1"))
+    refusal = ann.post("/routes", route_json("b2", 420))
+    expect refusal.status() == 409 and refusal.int_at("nearby.headway_seconds") == 400
+    expect ann.post("/routes", route_json("b2", 400)).body == refusal.json_at("nearby")
+  })
+}
+
+test "nearby means within half of the headway, and within ten minutes" {
+  with_corridor(ann => {
+    // Buses stop for 40 seconds at Calle 72.
+    expect ann.post("/routes", route_json("b1", 27)).int_at("nearby.headway_seconds") == 40
+    expect ann.post("/routes", route_json("b1", 26)).json_at("nearby") == "null"
+
+    _ = manager().put("/corridors/caracas", caracas.replace(`:40`, `:3600`))
+    expect ann.post("/routes", route_json("b1", 3_000)).int_at("nearby.headway_seconds") == 3_600
+    expect ann.post("/routes", route_json("b1", 2_999)).json_at("nearby") == "null"
+  })
+}

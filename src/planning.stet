@@ -7,7 +7,7 @@ import ./obstacle { first_obstacle, Obstacle }
 import ./pattern { day, Headway }
 import ./route { Route }
 import ./schedule { Hours, Schedule, SecondOfDay }
-import ./search { Search }
+import ./search { Fit, Search }
 import ./state { State }
 import ./traffic { Traffic }
 
@@ -28,10 +28,15 @@ fn RouteRequest.hours(self) -> Hours {
   Hours { from: @from.ms_since_midnight() / 1_000, until: @until.ms_since_midnight() / 1_000 }
 }
 
+fn RouteRequest.route(self, planner: Str, fit: Fit) -> Route {
+  Route { planner, corridor: @corridor, schedule: fit.schedule, calls: fit.calls }
+}
+
 pub type Outcome = fits(Route) | no_room(Refusal)
 
 // `schedule` is what was asked for, with no shift, and `obstacle` is its first collision.
-pub data Refusal { schedule: Schedule, obstacle: Obstacle }
+// `nearby` is the route at another headway, if one fits.
+pub data Refusal { schedule: Schedule, obstacle: Obstacle, nearby: Route? }
 
 // Fails if the request doesn't suit its corridor.
 pub fn plan(state: State, planner: Str, asked: RouteRequest) -> Outcome {
@@ -45,17 +50,11 @@ pub fn plan(state: State, planner: Str, asked: RouteRequest) -> Outcome {
   for row in state.routes.all() { traffic.add(row.key(), row.value()) }
 
   search = Search(stops, asked.hours(), asked.max_shift_seconds, traffic)
-  if search.fit(asked.headway_seconds) is some(fit) {
-    return :fits(Route {
-      planner,
-      corridor: asked.corridor,
-      schedule: fit.schedule,
-      calls: fit.calls,
-    })
-  }
+  if search.fit(asked.headway_seconds) is some(fit) { return :fits(asked.route(planner, fit)) }
 
   schedule = Schedule { hours: asked.hours(), headway: asked.headway_seconds, shift: 0 }
   obstacle = first_obstacle(asked.name, stops, schedule, traffic)
     else panic("a route that doesn't fit has a collision")
-  :no_room(Refusal { schedule, obstacle })
+  nearby = search.nearby_fit(asked.headway_seconds).map(fit => asked.route(planner, fit))
+  :no_room(Refusal { schedule, obstacle, nearby })
 }

@@ -15,14 +15,26 @@ pub fn add_routes(edit router: http.Router<Text>) {
 }
 
 fn book(planner: Planner, request: Request, asked: RouteRequest) -> Response {
+  // A long search would hold up every other writer, so it runs first, and only runs again inside
+  // the change if someone else has made one meanwhile.
+  (revision, draft) = database.read(request, state => {
+    (state.revision, planning.plan(state, planner.caller.id, asked))
+  })
+
   database.write(request, planner.caller, (state, tx) => {
     if state.routes.has(asked.name) { fail error.conflict(code: "name_taken") }
-    match planning.plan(state, tx.user_id, asked) {
+    outcome = if state.revision == revision {
+      draft
+    } else {
+      planning.plan(state, tx.user_id, asked)
+    }
+
+    match outcome {
       :fits(route) => {
         state.routes.insert(asked.name, route)
         http.json_of(201, Timetable(asked.name, route))
       }
-      :no_room(refusal) => http.json(409, json.encode(NoRoom(refusal)))
+      :no_room(refusal) => http.json(409, json.encode(NoRoom(asked.name, refusal)))
     }
   })
 }

@@ -7,6 +7,8 @@ import ./schedule { Hours, Schedule, SecondOfDay }
 import ./second_set { SecondSet }
 import ./traffic { Booking, Traffic }
 
+const max_headway_change = 600
+
 pub data Fit { schedule: Schedule, calls: List<Call> }
 
 // What the booked routes leave for one with these stops and hours, whatever its headway.
@@ -73,6 +75,17 @@ pub fn Search.fit(self, headway: Headway) -> Fit? {
     if schedule.pattern(longest_stop.timing).first_collision_with_itself() is none {
       return Fit { schedule, calls: @stops.map(stop => stop.call(schedule)) }
     }
+  }
+
+  none
+}
+
+// Returns a fit at the closest other headway that has one, up to half of this headway or ten
+// minutes away. On a tie it takes the longer, which needs no more buses.
+pub fn Search.nearby_fit(self, headway: Headway) -> Fit? {
+  for distance in 1..min(headway / 2, max_headway_change) + 1 {
+    if Headway.of(headway + distance) is some(longer) and @fit(longer) is some(fit) { return fit }
+    if @fit(headway - distance) is some(fit) { return fit }
   }
 
   none

@@ -95,3 +95,25 @@ test "the search books what a plain model books, and finds the same first collis
     }
   }
 }
+
+test "the nearby headway is the one that a plain model finds" (seed: u64) {
+  var rng = random.new(seed), traffic = Traffic()
+  var model = Model { stations: draw_stations(edit rng, true) }
+  for i in 0..6 {
+    request = ModelRequest { ..draw_request(edit rng, true), max_shift: rng.below(8) }
+    search = Search(stops_of(model, request), hours_of(request), request.max_shift, traffic)
+    found = search.nearby_fit(request.headway)
+    expect found.map(it => Int(it.schedule.headway)) == model.nearby_headway(request)
+
+    fit = found else continue
+    offered = ModelRequest { ..request, headway: fit.schedule.headway }
+    traffic.add("r{i}", Route {
+      planner: "",
+      corridor: "c",
+      schedule: fit.schedule,
+      calls: fit.calls,
+    })
+
+    model.book("r{i}", offered, model.fit(offered) else panic("the model found this headway"))
+  }
+}

@@ -12,6 +12,7 @@ const max_routes = 1_000
 pub type State {
   pub corridors: store.Table<Text, Corridor> = store.Table(),
   pub routes: store.Table<Text, Route> = store.Table(),
+  pub readonly revision: Int = 0,  // goes up with every change
 }
 
 pub State is store.Tables
@@ -77,9 +78,11 @@ pub fn State.stranded_routes(self, corridor_name: Text) -> List<Text> {
 pub State is saved_state.Stored {
   keeps_members = true
 
+  fn add_to_change(_before: State, edit after: State, edit _tx: Tx) { after.revision += 1 }
+
   fn rules(before: State, after: State, edit tx: Tx) {
     // A new table won't compile until it's listed here.
-    State { corridors, routes } = after
+    State { corridors, routes, revision: _ } = after
 
     new_routes_are_clear = routes.all_changes(before.routes, (name, _, new_route) => {
       after.has_room_for(name, new_route else return true)

@@ -53,11 +53,14 @@ fn stay(route: Route, call: Call, trip: Int) -> Stay {
 }
 
 // It begins with the same two fields as every other error.
-pub data NoRoom is Json {
+pub data NoRoom {
   error: Text = "no_room",
   message: Text = "No shift and choice of bays keeps this route clear of every other bus.",
   collision: FirstCollision,
+  nearby: Timetable?,
 }
+
+pub NoRoom is Json { writes_null = true }
 
 // Each trip is named by when it leaves its first stop. All of the times count from the new route's
 // service day.
@@ -70,7 +73,7 @@ pub data FirstCollision {
   other_trip: Text,
 }
 
-pub fn NoRoom.new(refusal: Refusal) -> NoRoom {
+pub fn NoRoom.new(name: Str, refusal: Refusal) -> NoRoom {
   obstacle = refusal.obstacle
   (collision, other) = (obstacle.collision, obstacle.other)
   NoRoom {
@@ -84,5 +87,6 @@ pub fn NoRoom.new(refusal: Refusal) -> NoRoom {
         collision.other_day * day + other.schedule.departure(collision.other_trip)
       ),
     },
+    nearby: refusal.nearby.map(route => Timetable(name, route)),
   }
 }
