@@ -265,3 +265,30 @@ test "nearby means within half of the headway, and within ten minutes" {
     expect ann.post("/routes", route_json("b1", 2_999)).json_at("nearby") == "null"
   })
 }
+
+test "a preview answers as a booking would, and books nothing" {
+  with_corridor(ann => {
+    _ = ann.post("/routes", route_json("b1"))
+    (fitting, clashing) = (route_json("b2"), route_json("b3", 420))
+    expect sign_up("bo").post("/previews", fitting).status() == 403
+    expect ann.post("/previews", clashing).body == ann.post("/routes", clashing).body
+
+    preview = ann.post("/previews", fitting)
+    expect preview.status() == 200 and ann.get("/routes").int_at("routes.size") == 1
+    expect ann.post("/routes", fitting).body == preview.body
+    expect ann.get("/routes").json_at("routes.1") == preview.body
+  })
+}
+
+test "a route's trips are listed in pages" {
+  with_corridor(ann => {
+    _ = ann.post("/routes", route_json("n1", 600, "23:40", "00:10", ["calle-72", "marly"]))
+    first_page = ann.get("/routes/n1/trips?limit=2")
+    expect first_page.int_at("trips.size") == 2 and first_page.int_at("next") == 2
+    expect ann.get("/routes/n1/trips?from=2").body
+      == `{"trips":[{"number":2,"stops":[`
+        + `{"station":"calle-72","bay":"1","arrives":"23:59:20","departs":"00:00:00+1"},`
+        + `{"station":"marly","bay":"1","arrives":"00:03:20+1","departs":"00:03:40+1"}]}],"next":null}`
+    expect ann.get("/routes/n1/trips?from=99").body == `{"trips":[],"next":null}`
+  })
+}

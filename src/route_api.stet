@@ -1,17 +1,21 @@
 // The HTTP routes for bus routes.
 import error
-import json
+import json { Json }
 import server/http { Request, Response, SignedIn }
 import server/verbs { Verbs }
 import ./access { Planner }
 import ./corridor { Name }
-import ./planning { RouteRequest }
+import ./paging { PageSize, Wanted }
+import ./planning { Refusal, RouteRequest }
 import ./state { database }
-import ./timetable { NoRoom, Timetable }
+import ./timetable { NoRoom, Timetable, Trip }
 
 pub fn add_routes(edit router: http.Router<Text>) {
   router.write("POST /routes", book)
+  router.read("POST /previews", preview)
+  router.read("GET /routes", list)
   router.read("GET /routes/:name", show)
+  router.read("GET /routes/:name/trips", list_trips)
 }
 
 fn book(planner: Planner, request: Request, asked: RouteRequest) -> Response {
@@ -34,11 +38,49 @@ fn book(planner: Planner, request: Request, asked: RouteRequest) -> Response {
         state.routes.insert(asked.name, route)
         http.json_of(201, Timetable(asked.name, route))
       }
-      :no_room(refusal) => http.json(409, json.encode(NoRoom(asked.name, refusal)))
+      :no_room(refusal) => no_room(asked.name, refusal)
     }
+  })
+}
+
+// Answers as `book` would, but saves nothing and doesn't mind if the name is taken.
+fn preview(planner: Planner, request: Request, asked: RouteRequest) -> Response {
+  match database.read(request, state => planning.plan(state, planner.caller.id, asked)) {
+    :fits(route) => http.json_of(200, Timetable(asked.name, route))
+    :no_room(refusal) => no_room(asked.name, refusal)
+  }
+}
+
+fn no_room(name: Str, refusal: Refusal) -> Response {
+  http.json(409, json.encode(NoRoom(name, refusal)))
+}
+
+data Timetables { routes: List<Timetable>, next: Text? }
+Timetables is Json { writes_null = true }
+
+fn list(_: SignedIn<Text>, request: Request, wanted: Wanted) -> Timetables {
+  database.read(request, state => {
+    page = state.routes.all()
+      .page(wanted.from, wanted.limit, (name, route) => some(Timetable(name, route)))
+    Timetables { routes: page.items, next: page.next }
   })
 }
 
 fn show(_: SignedIn<Text>, request: Request, name: Name) -> Timetable {
   database.read(request, state => Timetable(name, error.found(state.routes.get(name))))
+}
+
+data WantedTrips is http.Query { from: Size = 0, limit: PageSize = 50 }
+
+data Trips { trips: List<Trip>, next: Int? }
+Trips is Json { writes_null = true }
+
+fn list_trips(_: SignedIn<Text>, request: Request, name: Name, wanted: WantedTrips) -> Trips {
+  database.read(request, state => {
+    route = error.found(state.routes.get(name))
+    end = min(wanted.from + wanted.limit, route.schedule.trips())
+    var trips = List<Trip>()
+    for number in wanted.from..end { trips.push(Trip(route, number)) }
+    Trips { trips, next: if end < route.schedule.trips() { end } else { none } }
+  })
 }

@@ -47,6 +47,19 @@ pub fn Timetable.new(name: Str, route: Route) -> Timetable {
   }
 }
 
+// The day's first trip is number 0.
+pub data Trip is Json { number: Int, stops: List<TripStop> }
+pub data TripStop { station: Text, bay: Text, arrives: Text, departs: Text }
+
+pub fn Trip.new(route: Route, number: Int) -> Trip {
+  stops = route.calls.map(call => {
+    Stay { arrives, departs } = stay(route, call, number)
+    TripStop { station: call.station, bay: call.bay, arrives, departs }
+  })
+
+  Trip { number, stops }
+}
+
 fn stay(route: Route, call: Call, trip: Int) -> Stay {
   arrival = route.schedule.departure(trip) + call.timing.arrives_after
   Stay { arrives: clock_time(arrival), departs: clock_time(arrival + call.timing.dwell) }
