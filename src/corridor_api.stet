@@ -6,7 +6,7 @@ import server/verbs { Verbs }
 import ./access { Manager }
 import ./corridor { Corridor, Name }
 import ./paging { Wanted }
-import ./state { database }
+import ./state { database, State }
 
 pub fn add_routes(edit router: http.Router<Text>) {
   router.read("GET /corridors", list)
@@ -14,6 +14,7 @@ pub fn add_routes(edit router: http.Router<Text>) {
 
   // allow(mass-assignment): a manager supplies every field of a corridor.
   router.write("PUT /corridors/:name", save)
+  router.write("DELETE /corridors/:name", remove)
 }
 
 data CorridorNames { corridors: List<Text>, next: Text? }
@@ -34,6 +35,27 @@ fn save(caller: Manager, request: Request, name: Name, corridor: Corridor) -> Re
   database.write(request, caller, (state, _) => {
     is_new = not state.corridors.has(name)
     state.corridors.put(name, corridor)
+    if refusal_if_stranding(state, name) is some(refusal) { return refusal }
     http.json_of(if is_new { 201 } else { 200 }, corridor)
   })
+}
+
+fn remove(caller: Manager, request: Request, name: Name) -> Response {
+  database.write(request, caller, (state, _) => {
+    if not state.corridors.has(name) { fail error.not_found() }
+    state.corridors.remove(name)
+    refusal_if_stranding(state, name) else http.empty(204)
+  })
+}
+
+data InUse is Json {
+  error: Text = "in_use",
+  message: Text = "This would change the timetables of these routes, so cancel them first.",
+  routes: List<Text>,
+}
+
+// A change that returns a 409 saves nothing, so this is asked once the edit has been made.
+fn refusal_if_stranding(state: State, name: Name) -> Response? {
+  routes = state.stranded_routes(name)
+  if routes.is_empty() { none } else { http.json(409, json.encode(InUse { routes })) }
 }

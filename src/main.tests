@@ -292,3 +292,67 @@ test "a route's trips are listed in pages" {
     expect ann.get("/routes/n1/trips?from=99").body == `{"trips":[],"next":null}`
   })
 }
+
+test "its planner or a manager cancels a route, which frees its slot" {
+  with_corridor(ann => {
+    bo = planner("bo")
+    _ = ann.post("/routes", route_json("b1", 40))
+    expect bo.post("/routes", route_json("b2")).status() == 409
+    expect bo.delete("/routes/b1").status() == 403
+    expect each(ann, manager()).delete("/routes/b1").status() == 204
+    expect ann.delete("/routes/b1").status() == 404
+    expect bo.post("/routes", route_json("b2")).int_at("shift_seconds") == 0
+  })
+}
+
+test "a former planner's routes stay, but they can't book or cancel" {
+  with_corridor(ann => {
+    _ = ann.post("/routes", route_json("b1"))
+    _ = manager().delete("/planners/ann")
+    expect ann.post("/routes", route_json("b2")).status() == 403
+    expect ann.delete("/routes/b1").status() == 403
+    expect ann.get("/routes/b1").status() == 200
+  })
+}
+
+test "a corridor only changes in ways that leave its timetables as they are" {
+  with_corridor(ann => {
+    marta = manager()
+    _ = ann.post("/routes", route_json("local"))
+    _ = ann.post("/routes", route_json("express", stops: ["heroes", "marly"]))
+    for (was, now, stranded) in [
+      (`["1","2"]`, `["1"]`, `["express"]`),
+      (`"dwell_seconds":40`, `"dwell_seconds":41`, `["local"]`),
+      (`"run_seconds":200`, `"run_seconds":199`, `["express","local"]`),
+    ] {
+      reply = marta.put("/corridors/caracas", caracas.replace(was, now))
+      expect reply.status() == 409 and reply.json_at("routes") == stranded
+    }
+
+    expect marta.delete("/corridors/caracas").text_at("error") == "in_use"
+    expect ann.get("/corridors/caracas").body == caracas
+    expect marta.put("/corridors/caracas", caracas.replace(`["1"]`, `["0","1"]`)).status() == 200
+
+    for name in ["local", "express"] { _ = ann.delete("/routes/{name}") }
+    expect ann.delete("/corridors/caracas").status() == 403
+    expect marta.delete("/corridors/caracas").status() == 204
+    expect marta.delete("/corridors/caracas").status() == 404
+  })
+}
+
+test "if a corridor changes as a route is booked, the route has its new times or stops the change" {
+  with_corridor(ann => {
+    marta = manager()
+    slower = caracas.replace(`"run_seconds":120`, `"run_seconds":180`)
+    replies = simulate(only: [], () => tasks.map_index(2, i => {
+      if i == 0 {
+        ann.post("/routes", route_json("b1"))
+      } else {
+        marta.put("/corridors/caracas", slower)
+      }
+    }))
+
+    outcome = (replies[1].status(), replies[0].text_at("stops.1.first.arrives"))
+    expect outcome == (200, "05:03:00") or outcome == (409, "05:02:00")
+  })
+}

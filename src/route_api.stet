@@ -16,6 +16,7 @@ pub fn add_routes(edit router: http.Router<Text>) {
   router.read("GET /routes", list)
   router.read("GET /routes/:name", show)
   router.read("GET /routes/:name/trips", list_trips)
+  router.write("DELETE /routes/:name", cancel)
 }
 
 fn book(planner: Planner, request: Request, asked: RouteRequest) -> Response {
@@ -82,5 +83,16 @@ fn list_trips(_: SignedIn<Text>, request: Request, name: Name, wanted: WantedTri
     var trips = List<Trip>()
     for number in wanted.from..end { trips.push(Trip(route, number)) }
     Trips { trips, next: if end < route.schedule.trips() { end } else { none } }
+  })
+}
+
+fn cancel(planner: Planner, request: Request, name: Name) -> Response {
+  database.write(request, planner.caller, (state, tx) => {
+    if not access.may_cancel(tx, error.found(state.routes.get(name))) {
+      fail error.forbidden("only its planner or a manager can cancel a route")
+    }
+
+    state.routes.remove(name)
+    http.empty(204)
   })
 }
