@@ -1,6 +1,8 @@
 // These tests run the real server on a simulated network, disk and clock.
 import json
 import tasks
+import server/access_test { Customer }
+import server/request_search
 import server/scenarios { Reply, TestClient, anonymous, as_user, kill, start }
 
 with scenarios
@@ -355,4 +357,33 @@ test "if a corridor changes as a route is booked, the route has its new times or
     outcome = (replies[1].status(), replies[0].text_at("stops.1.first.arrives"))
     expect outcome == (200, "05:03:00") or outcome == (409, "05:02:00")
   })
+}
+
+// Everyone shares the corridors and routes, so a "customer" is a planner and a plain member.
+fn set_up_customer(name: Str) -> Customer {
+  marta = manager()
+  (owner, member) = (planner(name), sign_up("{name}-member"))
+  _ = marta.put("/corridors/caracas", caracas)
+  for path in ["/previews", "/routes"] { _ = owner.post(path, route_json(name.lower_ascii())) }
+  _ = owner.post("/routes", route_json("{name.lower_ascii()}-2", 420))
+  _ = marta.put("/corridors/spare", caracas)
+  _ = marta.delete("/corridors/spare")
+  _ = marta.delete("/planners/{name}-member")
+  Customer {
+    people: [owner, member],
+    staff: [marta],
+    staff_only: ["PUT DELETE /corridors/:name", "/planners/*"],
+    refused: [(member, "POST DELETE /routes/*"), (member, "/previews")],
+  }
+}
+
+test "each HTTP route refuses those who may not use it" {
+  set_time_limit(5m)
+  access_test.run(with_server, set_up_customer, [:shared("/*")])
+}
+
+// This sends generated requests, and fails if one breaks a rule in state.stet, panics or gets
+// a 500.
+test "no sequence of requests breaks a rule" (seed: request_search.Seed) {
+  request_search.run(with_server, seed, set_up_customer)
 }
