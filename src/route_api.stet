@@ -11,8 +11,12 @@ import ./state { database }
 import ./timetable { NoRoom, Timetable, Trip }
 
 pub fn add_routes(edit router: http.Router<Text>) {
-  router.write("POST /routes", book)
-  router.read("POST /previews", preview)
+  // A search of the largest corridor can take seconds.
+  router.with(http.Options { cpu: 20s }, group => {
+    group.write("POST /routes", book)
+    group.read("POST /previews", preview)
+  })
+
   router.read("GET /routes", list)
   router.read("GET /routes/:name", show)
   router.read("GET /routes/:name/trips", list_trips)
@@ -20,15 +24,15 @@ pub fn add_routes(edit router: http.Router<Text>) {
 }
 
 fn book(planner: Planner, request: Request, asked: RouteRequest) -> Response {
-  // A long search would hold up every other writer, so it runs first, and only runs again inside
-  // the change if someone else has made one meanwhile.
+  // A long search would hold up every other writer, so it runs first. A refusal was true when it
+  // was made, and stands. A fit is found again if someone else has made a change meanwhile.
   (revision, draft) = database.read(request, state => {
     (state.revision, planning.plan(state, planner.caller.id, asked))
   })
 
   database.write(request, planner.caller, (state, tx) => {
     if state.routes.has(asked.name) { fail error.conflict(code: "name_taken") }
-    outcome = if state.revision == revision {
+    outcome = if draft is :no_room(_) or state.revision == revision {
       draft
     } else {
       planning.plan(state, tx.user_id, asked)

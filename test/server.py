@@ -1,0 +1,91 @@
+"""Starts the built server and calls it, for the scripts in test/ and slow/."""
+import http.client
+import json
+import os
+import subprocess
+import time
+
+MANAGER = {"name": "marta", "password": "a long password"}
+
+
+class Server:
+    """Runs $PROGRAM on $PORT, with its data in the current folder, and calls it as the manager."""
+
+    def __enter__(self):
+        self.token = None
+        self.start()
+        self.token = self.expect(200, "POST", "/login", MANAGER)["token"]
+        return self
+
+    def __exit__(self, *_):
+        self.process.terminate()
+        assert self.process.wait(30) == 0, "the server didn't stop cleanly"
+
+    def start(self):
+        env = dict(os.environ, MANAGER_NAME=MANAGER["name"], MANAGER_PASSWORD=MANAGER["password"])
+        with open("server.log", "a") as log:
+            self.process = subprocess.Popen(
+                [os.environ["PROGRAM"]], env=env, stdout=subprocess.PIPE, stderr=log
+            )
+        assert self.process.stdout.readline(), "the server didn't start"
+
+    def crash_and_restart(self):
+        self.process.kill()
+        self.process.wait()
+        self.start()
+
+    def call(self, method, path, body=None):
+        headers = {"content-type": "application/json"}
+        if self.token:
+            headers["authorization"] = f"Bearer {self.token}"
+        connection = http.client.HTTPConnection("127.0.0.1", int(os.environ["PORT"]), timeout=60)
+        try:
+            connection.request(method, path, body and json.dumps(body), headers)
+            response = connection.getresponse()
+            return response.status, json.loads(response.read() or "null")
+        finally:
+            connection.close()
+
+    def expect(self, status, method, path, body=None):
+        began = time.monotonic()
+        actual, reply = self.call(method, path, body)
+        assert actual == status, (method, path, actual, str(reply)[:300])
+        if (seconds := time.monotonic() - began) > 0.25:
+            print(f"{method} {path}: {seconds:.2f} s")
+        return reply
+
+    def all_pages(self, path, field):
+        items, query = [], ""
+        while True:
+            page = self.expect(200, "GET", f"{path}?limit=200{query}")
+            items += page[field]
+            if page["next"] is None:
+                return items
+            query = f"&from={page['next']}"
+
+
+def long_name(number):
+    return str(number).rjust(40, "x")
+
+
+def largest_corridor(dwell):
+    bays = [long_name(bay) for bay in range(16)]
+    return {
+        "stations": [
+            {"name": long_name(i), "bays": bays, "run_seconds": 100 if i else 0, "dwell_seconds": dwell}
+            for i in range(100)
+        ]
+    }
+
+
+def all_day_route(name, headway, **changes):
+    """A request for a route that stops everywhere on the largest corridor."""
+    return {
+        "name": name,
+        "corridor": "largest",
+        "stops": [long_name(i) for i in range(100)],
+        "headway_seconds": headway,
+        "from": "00:00",
+        "until": "00:00",
+        **changes,
+    }
