@@ -13,3 +13,16 @@
 4. My route is refused only if no starting offset and choice of bays fits. The collision that I'm shown is real, and the frequency that I'm offered fits.
 5. Once my route is booked, its timetable stays as it is, even after a crash, until I or a manager cancel it.
 6. Only a manager changes a corridor, and only those whom a manager has made planners book routes.
+
+## Other rules
+- No bus leaves its first stop at `until` or later, so a shift may cost a route its last trip. If `until` equals `from`, the route runs all day.
+- Each day's pattern starts afresh. If an all-day route's headway doesn't divide the day, one gap is shorter, and that gap has to fit too.
+- A bus holds a bay at its first and last stops too. At a station that it passes, it holds none and loses no time.
+- The smallest shift that fits is chosen, and then at each stop the first bay in the manager's list that's free all day.
+- The first collision is that of the route as it was asked for, with no shift. It's the earliest one that no choice of bays avoids, and may be between two of the route's own buses.
+- A nearby frequency keeps the stops, the hours and `max_shift_seconds`. It isn't held for the planner, and `nearby` is null if none fits.
+- A route's name is unique across all corridors. To change a route, cancel it and book it again.
+- A manager can do all that a planner can. Someone who stops being a planner can't cancel their routes, which stay booked.
+- The name of a corridor, station, bay or route is 1 to 40 lower-case letters, digits or hyphens, so that a bay has only one spelling.
+- There may be 1,000 corridors and 1,000 routes. A corridor has 2 to 100 stations, each with 1 to 16 bays. A stop lasts from a second to an hour, and a run or a headway from a second to a day.
+- If another change is saved during a booking's search, it searches again with less time. On an extreme network that can get 422 `over_cpu`, which saves nothing, and the request can be sent again.
