@@ -36,23 +36,43 @@ spec fn State.keeps_buses_apart(self) -> Bool {
 
 pub proof fn a_new_store_keeps_buses_apart() { claim State {}.keeps_buses_apart() }
 
-// Whether the route that's stored under this name is clear of every bus, including its own.
-fn State.has_room_for(self, name: Text, route: Route) -> Bool {
-  claim if result {
-    every meeting: Meeting {
-      if meeting.happens(route, route) { meeting.bus == meeting.other_bus }
-    }
-  }
-
-  claim if result {
-    every other_name: Text {
-      if other_name != name and @routes.row(other_name) is some(other) {
-        every meeting: Meeting {
+// Whether the route that's stored under this name is apart from every bus, including its own.
+spec fn State.is_apart(self, name: Text, route: Route) -> Bool {
+  every other_name: Text {
+    if @routes.row(other_name) is some(other) {
+      every meeting: Meeting {
+        if name == other_name {
+          not meeting.happens(route, route) or meeting.bus == meeting.other_bus
+        } else {
           not meeting.happens(route, other) and not meeting.happens(other, route)
         }
       }
     }
   }
+}
+
+fn new_routes_are_clear(before: State, after: State) -> Bool {
+  // This check is enough, whatever the change did.
+  claim if result and before.keeps_buses_apart() { after.keeps_buses_apart() }
+
+  for row in after.routes.all() {
+    invariant every name: Text {
+      if after.routes.row(name) is some(route) and not _rest.rows_left().has(name) {
+        before.routes.row(name) == some(route) or after.is_apart(name, route)
+      }
+    }
+
+    (name, route) = (row.key(), row.value())
+    if before.routes.get(name) != some(route) and not after.has_room_for(name, route) {
+      return false
+    }
+  }
+
+  true
+}
+
+fn State.has_room_for(self, name: Text, route: Route) -> Bool {
+  claim if result { @is_apart(name, route) }
 
   for row in @routes.all() {
     if row.key() != name and not route.is_clear_of(row.value()) { return false }
@@ -84,16 +104,7 @@ pub State is saved_state.Stored {
     // A new table won't compile until it's listed here.
     State { corridors, routes, revision: _ } = after
 
-    new_routes_are_clear = routes.all_changes(before.routes, (name, _, new_route) => {
-      after.has_room_for(name, new_route else return true)
-    })
-
-    tx.guard_rule("two buses never share a bay", new_routes_are_clear)
-
-    // That check is enough, whatever the change did.
-    proved require if before.keeps_buses_apart() and new_routes_are_clear {
-      after.keeps_buses_apart()
-    }
+    tx.guard_rule("two buses never share a bay", new_routes_are_clear(before, after))
 
     new_routes_follow = routes.all_changes(before.routes, (_, _, new_route) => {
       route = new_route else return true
