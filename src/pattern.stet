@@ -48,7 +48,6 @@ pub fn Pattern.first_collision(self, other: Pattern) -> Collision? {
 
   var first: Collision? = none
   for other_day in earliest_day..latest_day + 1 {
-    invariant if first is some(found) { found.is_between(self, other) }
     invariant every possible: Collision {
       if possible.other_day < other_day and possible.is_between(self, other) {
         first is some(found) and found.second <= possible.second
@@ -77,12 +76,6 @@ fn Pattern.first_collision_on(self, other_day: Int, other: Pattern) -> Collision
   }
 
   for other_trip in 0..other.trips {
-    invariant every possible: Collision {
-      if possible.other_day == other_day and possible.is_between(self, other) {
-        possible.other_trip >= other_trip
-      }
-    }
-
     other_arrival = other_day * day + other.first_arrival + other_trip * other.headway
     trip = @first_trip_to_leave_after(other_arrival)
     arrival = @first_arrival + trip * @headway

@@ -47,11 +47,7 @@ pub fn Route.is_clear_of(self, other: Route) -> Bool {
     every meeting: Meeting { not meeting.happens(other, self) }
   }
 
-  for i, call in @calls {
-    invariant every meeting: Meeting {
-      not (meeting.happens(self, other) and @calls[..i].has(meeting.call))
-    }
-
+  for call in @calls {
     if not @is_clear_at(call, other) { return false }
   }
 
@@ -79,7 +75,6 @@ fn Route.is_clear_at(self, call: Call, other: Route) -> Bool {
   prove every meeting: Meeting {
     if meeting.happens(self, other) and meeting.call == call { false }
   } by {
-    prove meeting.other_call == other_call
     prove collision_of(meeting).is_between(mine, theirs)
   }
 
@@ -91,12 +86,7 @@ pub fn Route.is_clear_of_itself(self) -> Bool {
     meeting.bus == meeting.other_bus or not meeting.happens(self, self)
   }
 
-  for i, call in @calls {
-    invariant every meeting: Meeting {
-      meeting.bus == meeting.other_bus
-        or not (meeting.happens(self, self) and @calls[..i].has(meeting.call))
-    }
-
+  for call in @calls {
     mine = @schedule.pattern(call.timing)
     if mine.first_collision_with_itself() is some(found) {
       prove meeting_of(found, call, call).happens(self, self)
@@ -106,7 +96,6 @@ pub fn Route.is_clear_of_itself(self) -> Bool {
     prove every meeting: Meeting {
       if meeting.happens(self, self) and meeting.call == call { meeting.bus == meeting.other_bus }
     } by {
-      prove meeting.other_call == call
       prove collision_of(meeting).is_between(mine, mine)
     }
   }
