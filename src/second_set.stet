@@ -3,11 +3,22 @@
 
 pub type SecondSet { words: List<u64> = [] }
 
-pub fn SecondSet.new() -> SecondSet { SecondSet {} }
+pub spec fn SecondSet.holds(self, second: Int) -> Bool {
+  0 <= second < 64 * @words.size and has_bit(@words[second / 64], second % 64)
+}
+
+pub fn SecondSet.new() -> SecondSet {
+  claim every second: Int { not result.holds(second) }
+
+  SecondSet {}
+}
 
 // Adds the seconds from `from` up to but not including `until`.
 pub fn SecondSet.add_range(edit self, from: Int, until: Int) {
   require from >= 0
+  claim every second: Int {
+    @holds(second) == ((old self).holds(second) or from <= second < until)
+  }
 
   if until <= from { return }
   (first, last) = (from / 64, (until - 1) / 64)
@@ -21,12 +32,20 @@ pub fn SecondSet.add_range(edit self, from: Int, until: Int) {
 }
 
 pub fn SecondSet.add_all(edit self, other: SecondSet) {
+  claim every second: Int {
+    @holds(second) == ((old self).holds(second) or other.holds(second))
+  }
+
   @words.grow_to(other.words.size, 0)
   for i, word in other.words { @words[i] |= word }
 }
 
 // Removes each second for which `other` has the one that's `offset` later.
 pub fn SecondSet.remove_all(edit self, other: SecondSet, offset: Size) {
+  claim every second: Int {
+    @holds(second) == ((old self).holds(second) and not other.holds(second + offset))
+  }
+
   (skipped, bit) = (offset / 64, offset % 64)
   for i in 0..min(@words.size, other.words.size - skipped) {
     var bits = other.words[skipped + i] >> bit
@@ -35,8 +54,14 @@ pub fn SecondSet.remove_all(edit self, other: SecondSet, offset: Size) {
   }
 }
 
-pub fn SecondSet.is_empty(self) -> Bool { @words.all(word => word == 0) }
+pub fn SecondSet.is_empty(self) -> Bool {
+  claim result == every second: Int { not @holds(second) }
+
+  @words.all(word => word == 0)
+}
 
 pub fn SecondSet.has(self, second: Size) -> Bool {
+  claim result == @holds(second)
+
   @words.get(second / 64) is some(word) and (word >> (second % 64)) & 1 == 1
 }
