@@ -93,12 +93,16 @@ pub fn Model.first_unavoidable_second(self, request: ModelRequest) -> Int? {
 }
 
 pub fn Model.nearby_headway(self, request: ModelRequest) -> Int? {
-  asked = request.headway
+  nearby_headways(request.headway)
+    .first_where(headway => @fit(ModelRequest { ..request, headway }) is not none)
+}
+
+// The headways that may be offered in place of this one, with the best first.
+pub fn nearby_headways(asked: Int) -> List<Int> {
   List
     .filled_by(1_201, i => asked - 600 + i)
     .filter(
       headway => headway != asked and headway <= 86_400 and 2 * (headway - asked).abs() <= asked
     )
     .sorted_by(headway => ((headway - asked).abs(), -headway))
-    .first_where(headway => @fit(ModelRequest { ..request, headway }) is not none)
 }

@@ -1,5 +1,6 @@
 // Corridors and routes for the tests.
 import ./corridor { Corridor, Name, Station }
+import ./model { ModelStation }
 import ./pattern { Headway }
 import ./route { Call, Route }
 import ./schedule { Hours, Schedule, SecondOfDay }
@@ -22,4 +23,15 @@ pub fn all_day_route(headway: Headway, shift: SecondOfDay, bays: [Name]) -> Rout
 
   schedule = Schedule { hours: Hours { from: 0, until: 0 }, headway, shift }
   Route { planner: "ann", corridor: "short", schedule, calls }
+}
+
+pub fn corridor_of(stations: [ModelStation]) -> Corridor {
+  Corridor {
+    stations: stations.map(it => Station {
+      name: it.name,
+      bays: it.bays.map(bay => Name(bay)),
+      run_seconds: it.run,
+      dwell_seconds: it.dwell,
+    }),
+  }
 }

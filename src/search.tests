@@ -1,8 +1,8 @@
 import random
-import ./corridor { Corridor, Station }
 import ./model { Model, ModelFit, ModelRequest, ModelStation }
 import ./obstacle { first_obstacle }
 import ./route { Route }
+import ./samples { corridor_of }
 
 // The model is slow, so a world has few trips. A busy one has short times around midnight, and the
 // other kind has long ones, with hours of up to a whole day.
@@ -47,16 +47,7 @@ fn draw_request(edit rng: random.Rng, is_busy: Bool) -> ModelRequest {
 }
 
 fn stops_of(model: Model, request: ModelRequest) -> List<Stop> {
-  stations = model.stations.map(it => {
-    Station {
-      name: it.name,
-      bays: it.bays.map(bay => Name(bay)),
-      run_seconds: it.run,
-      dwell_seconds: it.dwell,
-    }
-  })
-
-  Corridor { stations }.stops(request.stops.map(i => stations[i].name))
+  corridor_of(model.stations).stops(request.stops.map(i => Name(model.stations[i].name)))
 }
 
 fn hours_of(request: ModelRequest) -> Hours {

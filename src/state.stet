@@ -17,6 +17,8 @@ pub type State {
 
 pub State is store.Tables
 
+pub fn State.new() -> State { State {} }
+
 pub const database = saved_state.Database<State>.new()
 
 // No two buses, of one route or of two, are ever in one bay in the same second.
