@@ -46,14 +46,93 @@ pub data Stop { station: Name, bays: Bays, timing: Timing }
 // The name at this position isn't that of a station after the stop before it.
 pub data MisplacedStop { position: Int }
 
+// Where the station is in the list, or -1 if it isn't there.
+pub spec fn Corridor.position(self, name: Name) -> Int {
+  claim -1 <= result < @stations.size
+  claim every i, station in @stations { (station.name == name) == (result == i) }
+
+  @stations.find_where(station => station.name == name) else -1
+}
+
+pub spec fn Corridor.has_in_order(self, names: [Name]) -> Bool {
+  every i in 0..names.size {
+    @position(names[i]) >= 0 and (i == 0 or @position(names[i - 1]) < @position(names[i]))
+  }
+}
+
+pub spec fn Corridor.bays_at(self, name: Name) -> [Name] {
+  if @position(name) < 0 { [] } else { @stations[@position(name)].bays }
+}
+
+pub spec fn Corridor.dwell_at(self, name: Name) -> Int {
+  if @position(name) < 0 { 0 } else { @stations[@position(name)].dwell_seconds }
+}
+
+// How long a bus that never stops takes to get here from the corridor's start.
+pub spec fn Corridor.run_to(self, name: Name) -> Int {
+  @stations[..@position(name) + 1].sum(station => station.run_seconds)
+}
+
+// When a bus that stops at these stations gets to one of them. It leaves the first at 0.
+pub spec fn Corridor.arrival(self, names: [Name], stop: Int) -> Int {
+  require 0 <= stop < names.size
+
+  if stop == 0 { return -@dwell_at(names[0]) }
+  leaves_previous = @arrival(names, stop - 1) + @dwell_at(names[stop - 1])
+  leaves_previous + @run_to(names[stop]) - @run_to(names[stop - 1])
+}
+
+pub spec fn Corridor.has_timing(self, names: [Name], stop: Int, timing: Timing) -> Bool {
+  0 <= stop < names.size
+    and timing.arrives_after == @arrival(names, stop)
+    and timing.dwell == @dwell_at(names[stop])
+}
+
 // Times a bus that stops at just these stations. It loses no time at those that it passes.
 pub fn Corridor.stops(self, names: [Name]) -> List<Stop> {
+  claim never panics
+  claim succeeds == @has_in_order(names)
   claim if succeeds {
-    result.size == names.size and every i, stop in result { stop.station == names[i] }
+    result.size == names.size and every i, stop in result {
+      stop.station == names[i]
+        and stop.bays == @bays_at(names[i])
+        and @has_timing(names, i, stop.timing)
+    }
+  }
+
+  // A bus is never due at a stop before it has left the one before.
+  claim if succeeds {
+    every i in 1..result.size {
+      result[i].timing.arrives_after
+        > result[i - 1].timing.arrives_after + result[i - 1].timing.dwell
+    }
   }
 
   var stops = List<Stop>(), elapsed = 0
-  for station in @stations {
+  for at, station in @stations {
+    invariant stops.size <= names.size
+      and stops.size <= at
+      and 0 <= elapsed <= at * (86_400 + 3_600)
+    invariant every i, stop in stops {
+      stop.station == names[i]
+        and stop.bays == @bays_at(names[i])
+        and @has_timing(names, i, stop.timing)
+    }
+
+    invariant @has_in_order(names[..stops.size])
+    invariant if stops.last() is some(last) {
+      @position(last.station) < at
+        and elapsed
+          == last.timing.arrives_after
+            + last.timing.dwell
+            + @stations[..at].sum(it => it.run_seconds)
+            - @run_to(last.station)
+    }
+
+    invariant if @has_in_order(names) and stops.size < names.size {
+      @position(names[stops.size]) >= at
+    }
+
     elapsed += station.run_seconds
     if stops.size == names.size or station.name != names[stops.size] { continue }
     if stops.is_empty() { elapsed = -station.dwell_seconds }

@@ -11,8 +11,19 @@ pub data Route { planner: Text, corridor: Name, schedule: Schedule, calls: List<
     every j in 0..i { calls[i].station != calls[j].station }
   }
 
+pub spec fn Route.stations(self) -> [Name] { @calls.map(call => call.station) }
+
 // Whether the route uses the corridor's bays, running times and stopping times.
+pub spec fn Route.keeps_to(self, corridor: Corridor) -> Bool {
+  corridor.has_in_order(@stations()) and every i, call in @calls {
+    corridor.bays_at(call.station).has(call.bay)
+      and corridor.has_timing(@stations(), i, call.timing)
+  }
+}
+
 pub fn Route.follows(self, corridor: Corridor) -> Bool {
+  claim result == @keeps_to(corridor)
+
   stops = corridor.stops(@calls.map(call => call.station)) catch _ { return false }
   every i, call in @calls {
     stops[i].bays.has(call.bay) and stops[i].timing == call.timing
