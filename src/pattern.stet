@@ -33,6 +33,16 @@ pub spec fn Collision.is_between(self, mine: Pattern, other: Pattern) -> Bool {
   mine.occupies(0, @trip, @second) and other.occupies(@other_day, @other_trip, @second)
 }
 
+pub spec fn Pattern.avoids(self, other: Pattern) -> Bool {
+  every possible: Collision { not possible.is_between(self, other) }
+}
+
+pub spec fn Pattern.avoids_itself(self) -> Bool {
+  every possible: Collision {
+    not (possible.is_between(self, self) and possible.has_two_buses())
+  }
+}
+
 // Returns the first collision of today's buses with the other pattern's, whichever day's those are.
 pub fn Pattern.first_collision(self, other: Pattern) -> Collision? {
   claim if result is some(found) { found.is_between(self, other) }

@@ -22,3 +22,8 @@ pub fn Traffic.add(edit self, name: Str, route: Route) {
 pub fn Traffic.at(self, station: Str, bay: Str) -> [Booking] {
   if @by_bay.get((station, bay)) is some(bookings) { bookings[..] } else { [] }
 }
+
+// Whether these buses would never meet a booked one in this bay.
+pub spec fn Traffic.is_free(self, station: Str, bay: Str, pattern: Pattern) -> Bool {
+  every booking in @at(station, bay) { pattern.avoids(booking.pattern) }
+}
