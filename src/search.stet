@@ -1,5 +1,5 @@
-// Finds a shift and a bay at each stop that keep a new route clear of the booked ones. It only
-// proposes, since `State.rules` checks each route again before it's saved.
+// Finds a shift and a bay at each stop that keep a new route clear of the booked ones.
+// `State.rules` checks each route again before it's saved.
 part proofs/search
 
 import ./corridor { Name, Stop, Timing }
@@ -21,7 +21,7 @@ pub type Search {
   pub readonly asked_stops: ProofOnly<List<Stop>>,
   pub readonly traffic: ProofOnly<Traffic>,
 }
-  claim @stops.size == @asked_stops.size
+  claim @stops.size == @asked_stops.size and @stops.size > 0
   claim every i, stop in @stops { stop.stands_for(@asked_stops[i], @hours, @traffic) }
 
 data StopChoices { station: Name, timing: Timing, bays: List<BayChoice> }
@@ -30,31 +30,8 @@ data StopChoices { station: Name, timing: Timing, bays: List<BayChoice> }
 // here.
 data BayChoice { name: Name, blocked: SecondSet }
 
-spec fn BayChoice.admits(self, headway: Headway, shift: Int) -> Bool {
-  every trip in 0..day { not @blocked.holds(shift + trip * headway) }
-}
-
-// The bay admits just the schedules whose buses meet no booked one there.
-spec fn BayChoice.stands_for(self, stop: Stop, hours: Hours, traffic: Traffic) -> Bool {
-  every departure: Int { departure < hours.length() or not @blocked.holds(departure) }
-    and every schedule: Schedule {
-      if schedule.hours == hours {
-        @admits(schedule.headway, schedule.shift)
-          == traffic.is_free(stop.station, @name, schedule.pattern(stop.timing))
-      }
-    }
-}
-
-spec fn StopChoices.stands_for(self, stop: Stop, hours: Hours, traffic: Traffic) -> Bool {
-  @station == stop.station
-    and @timing == stop.timing
-    and @bays.size == stop.bays.size
-    and every i, bay in @bays {
-      bay.name == stop.bays[i] and bay.stands_for(stop, hours, traffic)
-    }
-}
-
 pub fn Search.new(stops: [Stop], hours: Hours, max_shift: SecondOfDay, traffic: Traffic) -> Search {
+  proved require stops.size > 0
   claim never panics
   claim result.asked_stops == stops and identical(result.traffic, traffic)
   claim result.hours == hours and result.max_shift == max_shift
@@ -94,19 +71,6 @@ fn BayChoice.new(name: Name, stop: Stop, hours: Hours, traffic: Traffic) -> BayC
   bay
 }
 
-// Whether a bus that arrives then would meet the one on this trip, of any day's service.
-spec fn meets(arrival: Int, dwell: Int, other: Pattern, trip: Int) -> Bool {
-  other_arrival = other.first_arrival + trip * other.headway
-  (arrival + dwell - 1 - other_arrival).floor_mod(day) < dwell + other.dwell - 1
-}
-
-spec fn is_blocked(departure: Int, hours: Hours, timing: Timing, bookings: [Booking]) -> Bool {
-  arrival = hours.from + departure + timing.arrives_after
-  0 <= departure < hours.length() and any booking in bookings {
-    any trip in 0..booking.pattern.trips { meets(arrival, timing.dwell, booking.pattern, trip) }
-  }
-}
-
 fn blocked_departures(hours: Hours, timing: Timing, bookings: [Booking]) -> SecondSet {
   claim never panics
   claim every departure: Int {
@@ -144,36 +108,107 @@ fn blocked_departures(hours: Hours, timing: Timing, bookings: [Booking]) -> Seco
   blocked
 }
 
+pub spec fn Search.allows(self, schedule: Schedule) -> Bool {
+  schedule.hours == @hours
+    and schedule.shift <= @max_shift
+    and @traffic.has_room(@asked_stops, schedule)
+}
+
+// Whether the fit has room, and no smaller shift at its headway does.
+pub spec fn Search.is_best(self, fit: Fit) -> Bool {
+  @allows(fit.schedule)
+    and fit.calls.size == @asked_stops.size
+    and every i, call in fit.calls {
+      @traffic.is_first_choice(call, @asked_stops[i], fit.schedule)
+    }
+    and every other: Schedule {
+      if @allows(other) and other.headway == fit.schedule.headway {
+        fit.schedule.shift <= other.shift
+      }
+    }
+}
+
 // Returns the smallest shift that fits, with the first bay at each stop that's free all day.
 pub fn Search.fit(self, headway: Headway) -> Fit? {
+  claim never panics
+  claim if result is some(fit) { fit.schedule.headway == headway and @is_best(fit) }
+  claim if result is none {
+    every schedule: Schedule { schedule.headway != headway or not @allows(schedule) }
+  }
+
+  prove every schedule: Schedule {
+    if schedule.hours == @hours {
+      @traffic.has_room(@asked_stops, schedule) == @admits(schedule)
+    }
+  } by {
+    search_is_exact(self, schedule)
+  }
+
   shift_count = min(@max_shift + 1, min(headway, @hours.length()))
   var shifts = SecondSet()
   shifts.add_range(0, shift_count)
 
   // Once the shift is chosen, the bay at one stop has no effect on any other.
-  for stop in @stops {
-    var served = SecondSet()
-    for bay in stop.bays { served.add_all(@free_shifts(bay, headway, shifts)) }
-    if served.is_empty() { return none }
-    shifts = served
+  for at, stop in @stops {
+    invariant every shift: Int {
+      shifts.holds(shift)
+        == (0 <= shift < shift_count and every i in 0..at { @stops[i].admits(headway, shift) })
+    }
+
+    shifts = @served_shifts(stop, headway, shifts)
+    if shifts.is_empty() { return none }
   }
 
   longest_stop = @stops.max_by(stop => stop.timing.dwell) else panic("a route has stops")
   for shift in 0..shift_count {
+    invariant every earlier: Schedule {
+      if earlier.headway == headway and earlier.shift < shift { not @allows(earlier) }
+    }
+
     if not shifts.has(shift) { continue }
     schedule = Schedule { hours: @hours, headway, shift }
     if schedule.pattern(longest_stop.timing).first_collision_with_itself() is none {
-      return Fit { schedule, calls: @stops.map(stop => stop.call(schedule)) }
+      prove @admits(schedule)
+      calls = @stops.map(stop => stop.call(schedule))
+      prove every i, call in calls {
+        @traffic.is_first_choice(call, @asked_stops[i], schedule)
+      } by {
+        first_choice_is_exact(@stops[i], @asked_stops[i], @traffic, call, schedule)
+      }
+
+      return Fit { schedule, calls }
     }
   }
 
   none
 }
 
+pub spec fn is_nearby(headway: Headway, asked: Headway) -> Bool {
+  distance = (headway - asked).abs()
+  0 < distance <= 10 * 60 and 2 * distance <= asked
+}
+
+pub spec fn is_nearer(headway: Headway, other: Headway, asked: Headway) -> Bool {
+  (distance, other_distance) = ((headway - asked).abs(), (other - asked).abs())
+  distance < other_distance or distance == other_distance and headway > other
+}
+
 // Returns a fit at the closest other headway that has one, up to half of this headway or ten
 // minutes away. On a tie it takes the longer, which needs no more buses.
 pub fn Search.nearby_fit(self, headway: Headway) -> Fit? {
+  claim never panics
+  claim if result is some(fit) { is_nearby(fit.schedule.headway, headway) and @is_best(fit) }
+  claim every other: Schedule {
+    if @allows(other) and is_nearby(other.headway, headway) {
+      result is some(fit) and not is_nearer(other.headway, fit.schedule.headway, headway)
+    }
+  }
+
   for distance in 1..min(headway / 2, max_headway_change) + 1 {
+    invariant every other: Schedule {
+      if 0 < (other.headway - headway).abs() < distance { not @allows(other) }
+    }
+
     if Headway.of(headway + distance) is some(longer) and @fit(longer) is some(fit) { return fit }
     if @fit(headway - distance) is some(fit) { return fit }
   }
@@ -181,11 +216,36 @@ pub fn Search.nearby_fit(self, headway: Headway) -> Fit? {
   none
 }
 
+// Returns those of the shifts with which this stop has a bay that's free all day.
+fn Search.served_shifts(self, stop: StopChoices, headway: Headway, shifts: SecondSet) -> SecondSet {
+  proved require every bay in stop.bays { bay.is_within(@hours) }
+  claim never panics
+  claim every shift: Int {
+    result.holds(shift) == (shifts.holds(shift) and stop.admits(headway, shift))
+  }
+
+  var served = SecondSet()
+  for bay in stop.bays { served.add_all(@free_shifts(bay, headway, shifts)) }
+  served
+}
+
 // Returns those of the shifts with which every bus finds this bay free.
 fn Search.free_shifts(self, bay: BayChoice, headway: Headway, shifts: SecondSet) -> SecondSet {
-  var free = shifts
-  for departure in 0..@hours.length() by headway {
-    free.remove_all(bay.blocked, departure)
+  proved require bay.is_within(@hours)
+  claim never panics
+  claim every shift: Int {
+    result.holds(shift) == (shifts.holds(shift) and bay.admits(headway, shift))
+  }
+
+  var free = copy shifts
+  for trip in 0..@hours.length().ceil_div(headway) {
+    invariant every shift: Int {
+      free.holds(shift)
+        == (shifts.holds(shift)
+          and every done in 0..trip { not bay.blocked.holds(shift + done * headway) })
+    }
+
+    free.remove_all(bay.blocked, trip * headway)
     if free.is_empty() { break }
   }
 
@@ -193,11 +253,19 @@ fn Search.free_shifts(self, bay: BayChoice, headway: Headway, shifts: SecondSet)
 }
 
 fn StopChoices.call(self, schedule: Schedule) -> Call {
-  bay = @bays.first_where(bay => {
-    every trip in 0..schedule.trips() {
-      not bay.blocked.has(schedule.shift + trip * schedule.headway)
-    }
-  }) else panic("a shift that's left has a free bay at every stop")
+  proved require @admits(schedule.headway, schedule.shift)
+  proved require every bay in @bays { bay.is_within(schedule.hours) }
+  claim never panics
+  claim @is_first_choice(result, schedule)
+
+  bay = @bays.first_where(bay => bay.is_free(schedule))
+    else panic("a shift that's left has a free bay at every stop")
 
   Call { station: @station, bay: bay.name, timing: @timing }
+}
+
+fn BayChoice.is_free(self, schedule: Schedule) -> Bool {
+  claim if @is_within(schedule.hours) { result == @admits(schedule.headway, schedule.shift) }
+
+  every trip in 0..schedule.trips() { not @blocked.has(schedule.shift + trip * schedule.headway) }
 }

@@ -1,5 +1,62 @@
-// Lemmas that tie the search's sets of seconds to collisions between patterns.
+// What the search's sets of seconds mean, and the lemmas that tie them to collisions.
 part of search
+
+// Whether a bus that arrives then would meet the one on this trip, of any day's service.
+spec fn meets(arrival: Int, dwell: Int, other: Pattern, trip: Int) -> Bool {
+  other_arrival = other.first_arrival + trip * other.headway
+  (arrival + dwell - 1 - other_arrival).floor_mod(day) < dwell + other.dwell - 1
+}
+
+spec fn is_blocked(departure: Int, hours: Hours, timing: Timing, bookings: [Booking]) -> Bool {
+  arrival = hours.from + departure + timing.arrives_after
+  0 <= departure < hours.length() and any booking in bookings {
+    any trip in 0..booking.pattern.trips { meets(arrival, timing.dwell, booking.pattern, trip) }
+  }
+}
+
+spec fn BayChoice.is_within(self, hours: Hours) -> Bool {
+  every departure: Int { departure < hours.length() or not @blocked.holds(departure) }
+}
+
+spec fn BayChoice.admits(self, headway: Headway, shift: Int) -> Bool {
+  every trip in 0..day { not @blocked.holds(shift + trip * headway) }
+}
+
+// The bay admits just the schedules whose buses meet no booked one there.
+spec fn BayChoice.stands_for(self, stop: Stop, hours: Hours, traffic: Traffic) -> Bool {
+  @is_within(hours) and every schedule: Schedule {
+    if schedule.hours == hours {
+      @admits(schedule.headway, schedule.shift)
+        == traffic.is_free(stop.station, @name, schedule.pattern(stop.timing))
+    }
+  }
+}
+
+spec fn StopChoices.admits(self, headway: Headway, shift: Int) -> Bool {
+  any bay in @bays { bay.admits(headway, shift) }
+}
+
+spec fn StopChoices.stands_for(self, stop: Stop, hours: Hours, traffic: Traffic) -> Bool {
+  @station == stop.station
+    and @timing == stop.timing
+    and @bays.size == stop.bays.size
+    and every i, bay in @bays {
+      bay.name == stop.bays[i] and bay.stands_for(stop, hours, traffic)
+    }
+}
+
+spec fn StopChoices.is_first_choice(self, call: Call, schedule: Schedule) -> Bool {
+  call.station == @station
+    and call.timing == @timing
+    and @bays.find_where(bay => bay.admits(schedule.headway, schedule.shift)) is some(first)
+    and call.bay == @bays[first].name
+}
+
+spec fn Search.admits(self, schedule: Schedule) -> Bool {
+  every stop in @stops {
+    stop.admits(schedule.headway, schedule.shift) and schedule.pattern(stop.timing).avoids_itself()
+  }
+}
 
 proof fn meets_is_exact(mine: Pattern, other: Pattern) {
   claim mine.avoids(other) == every trip in 0..mine.trips {
@@ -63,5 +120,27 @@ proof fn admits_is_exact(bay: BayChoice, schedule: Schedule, timing: Timing, boo
           meets(mine.first_arrival + trip * mine.headway, mine.dwell, booking.pattern, other_trip)
         }
       })
+  }
+}
+
+proof fn search_is_exact(search: Search, schedule: Schedule) {
+  require schedule.hours == search.hours
+  claim search.traffic.has_room(search.asked_stops, schedule) == search.admits(schedule)
+}
+
+proof fn first_choice_is_exact(
+  choices: StopChoices,
+  stop: Stop,
+  traffic: Traffic,
+  call: Call,
+  schedule: Schedule,
+) {
+  require choices.stands_for(stop, schedule.hours, traffic), choices.is_first_choice(call, schedule)
+  require schedule.pattern(stop.timing).avoids_itself()
+  claim traffic.is_first_choice(call, stop, schedule)
+
+  prove every i, bay in choices.bays {
+    bay.admits(schedule.headway, schedule.shift)
+      == traffic.has_room_in(stop, stop.bays[i], schedule)
   }
 }
