@@ -46,9 +46,7 @@ pub fn plan(state: State, planner: Str, asked: RouteRequest) -> Outcome {
     fail error.with_field(refusal, "stops[{e.position}]")
   }
 
-  var traffic = Traffic()
-  for row in state.routes.all() { traffic.add(row.key(), row.value()) }
-
+  traffic = Traffic.of(state.routes)
   search = Search(stops, asked.hours(), asked.max_shift_seconds, traffic)
   if search.fit(asked.headway_seconds) is some(fit) { return :fits(asked.route(planner, fit)) }
 

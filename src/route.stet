@@ -52,8 +52,18 @@ pub spec fn Meeting.happens(self, route: Route, other: Route) -> Bool {
     and other.is_at(@other_call, @other_bus, @second)
 }
 
+pub spec fn Route.avoids(self, other: Route) -> Bool {
+  every meeting: Meeting { not meeting.happens(self, other) }
+}
+
+pub spec fn Route.avoids_itself(self) -> Bool {
+  every meeting: Meeting {
+    meeting.bus == meeting.other_bus or not meeting.happens(self, self)
+  }
+}
+
 pub fn Route.is_clear_of(self, other: Route) -> Bool {
-  claim result == every meeting: Meeting { not meeting.happens(self, other) }
+  claim result == @avoids(other)
   claim if result {
     every meeting: Meeting { not meeting.happens(other, self) }
   }
@@ -93,9 +103,7 @@ fn Route.is_clear_at(self, call: Call, other: Route) -> Bool {
 }
 
 pub fn Route.is_clear_of_itself(self) -> Bool {
-  claim result == every meeting: Meeting {
-    meeting.bus == meeting.other_bus or not meeting.happens(self, self)
-  }
+  claim result == @avoids_itself()
 
   for call in @calls {
     mine = @schedule.pattern(call.timing)
@@ -112,6 +120,69 @@ pub fn Route.is_clear_of_itself(self) -> Bool {
   }
 
   true
+}
+
+// The search reasons about patterns in single bays, and these two lemmas show that's enough.
+pub proof fn routes_meet_where_patterns_do(route: Route, other: Route) {
+  claim route.avoids(other) == every call in route.calls {
+    every other_call in other.calls {
+      if call.station == other_call.station and call.bay == other_call.bay {
+        route.schedule.pattern(call.timing).avoids(other.schedule.pattern(other_call.timing))
+      }
+    }
+  }
+
+  prove every it: Meeting {
+    if it.happens(route, other) {
+      collision_of(it).is_between(
+        route.schedule.pattern(it.call.timing),
+        other.schedule.pattern(it.other_call.timing),
+      )
+    }
+  }
+
+  prove every call in route.calls {
+    every other_call in other.calls {
+      every it: Collision {
+        if call.station == other_call.station
+            and call.bay == other_call.bay
+            and it.is_between(
+              route.schedule.pattern(call.timing),
+              other.schedule.pattern(other_call.timing),
+            ) {
+          meeting_of(it, call, other_call).happens(route, other)
+        }
+      }
+    }
+  }
+}
+
+pub proof fn a_route_meets_itself_where_a_pattern_does(route: Route) {
+  claim route.avoids_itself()
+    == every call in route.calls { route.schedule.pattern(call.timing).avoids_itself() }
+
+  prove every it: Meeting {
+    if it.happens(route, route) and it.bus != it.other_bus {
+      not route.schedule.pattern(it.call.timing).avoids_itself()
+    }
+  } by {
+    prove collision_of(it)
+      .is_between(route.schedule.pattern(it.call.timing), route.schedule.pattern(it.call.timing))
+  }
+
+  prove every call in route.calls {
+    every it: Collision {
+      if it.has_two_buses()
+          and it.is_between(
+            route.schedule.pattern(call.timing),
+            route.schedule.pattern(call.timing),
+          ) {
+        not route.avoids_itself()
+      }
+    }
+  } by {
+    prove meeting_of(it, call, call).happens(route, route)
+  }
 }
 
 spec fn Meeting.swapped(self) -> Meeting {

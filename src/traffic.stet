@@ -1,19 +1,74 @@
 // The booked routes, looked up by the bays that they use.
-import ./corridor { Stop }
+import server/store
+import ./corridor { Name, Stop }
 import ./pattern { Pattern }
 import ./route { Call, Route }
 import ./schedule { Schedule }
 
+pub type Routes = store.Table<Text, Route>
+
 // One route's use of one bay.
 pub data Booking { route: Text, schedule: Schedule, pattern: Pattern }
+
+// A booking under the bay where it might be listed.
+pub spec data Listing { station: Name, bay: Name, booking: Booking }
+
+pub spec fn Listing.is_call(self, call: Call, schedule: Schedule) -> Bool {
+  @station == call.station
+    and @bay == call.bay
+    and @booking.schedule == schedule
+    and @booking.pattern == schedule.pattern(call.timing)
+}
+
+pub spec fn Listing.is_of(self, route: Route) -> Bool {
+  any call in route.calls { @is_call(call, route.schedule) }
+}
 
 // A bay is known by its name and its station's, so corridors that list the same one share it.
 pub type Traffic { by_bay: Map<(Text, Text), List<Booking>> = Map() }
 
 pub fn Traffic.new() -> Traffic { Traffic {} }
 
+// Whether each bay has all of these routes that use it, and nothing else.
+pub spec fn Traffic.lists(self, routes: Routes) -> Bool {
+  every it: Listing {
+    @has(it) == (routes.row(it.booking.route) is some(route) and it.is_of(route))
+  }
+}
+
+pub spec fn Traffic.has(self, it: Listing) -> Bool { @at(it.station, it.bay).has(it.booking) }
+
+pub fn Traffic.of(routes: Routes) -> Traffic {
+  claim result.lists(routes)
+
+  var traffic = Traffic()
+  for row in routes.all() {
+    invariant every it: Listing {
+      traffic.has(it)
+        == (routes.row(it.booking.route) is some(route)
+          and not _rest.rows_left().has(it.booking.route)
+          and it.is_of(route))
+    }
+
+    traffic.add(row.key(), row.value())
+  }
+
+  traffic
+}
+
 pub fn Traffic.add(edit self, name: Str, route: Route) {
-  for call in route.calls {
+  claim every it: Listing {
+    @has(it) == ((old self).has(it) or it.booking.route == name and it.is_of(route))
+  }
+
+  for at, call in route.calls {
+    invariant every it: Listing {
+      @has(it)
+        == ((old self).has(it)
+          or it.booking.route == name
+            and any done in route.calls[..at] { it.is_call(done, route.schedule) })
+    }
+
     pattern = route.schedule.pattern(call.timing)
     booking = Booking { route: name, schedule: route.schedule, pattern }
     @by_bay.get_or_insert((call.station, call.bay), []).push(booking)
@@ -47,5 +102,58 @@ pub spec fn Traffic.is_first_choice(self, call: Call, stop: Stop, schedule: Sche
     call.bay == stop.bays[i]
       and @has_room_in(stop, call.bay, schedule)
       and every j in 0..i { not @has_room_in(stop, stop.bays[j], schedule) }
+  }
+}
+
+// Whether the route could be booked beside these, with no two buses ever in one bay.
+pub spec fn fits_among(route: Route, routes: Routes) -> Bool {
+  route.avoids_itself() and every name: Text {
+    if routes.row(name) is some(other) { route.avoids(other) }
+  }
+}
+
+// The search and the store's clash check agree on which routes fit.
+pub proof fn agrees_with_the_clash_check(traffic: Traffic, routes: Routes, new_route: Route) {
+  require traffic.lists(routes)
+  claim fits_among(new_route, routes) == every call in new_route.calls {
+    new_route.schedule.pattern(call.timing).avoids_itself()
+      and traffic.is_free(call.station, call.bay, new_route.schedule.pattern(call.timing))
+  }
+
+  route.a_route_meets_itself_where_a_pattern_does(new_route)
+  prove every name: Text {
+    if routes.row(name) is some(other) and not new_route.avoids(other) {
+      any call in new_route.calls {
+        not traffic.is_free(call.station, call.bay, new_route.schedule.pattern(call.timing))
+      }
+    }
+  } by {
+    if routes.row(name) is some(other) {
+      route.routes_meet_where_patterns_do(new_route, other)
+      prove every call in other.calls {
+        traffic.has(Listing {
+          station: call.station,
+          bay: call.bay,
+          booking: Booking {
+            route: name,
+            schedule: other.schedule,
+            pattern: other.schedule.pattern(call.timing),
+          },
+        })
+      }
+    }
+  }
+
+  prove every call in new_route.calls {
+    every booking in traffic.at(call.station, call.bay) {
+      if fits_among(new_route, routes) {
+        new_route.schedule.pattern(call.timing).avoids(booking.pattern)
+      }
+    }
+  } by {
+    prove traffic.has(Listing { station: call.station, bay: call.bay, booking })
+    if routes.row(booking.route) is some(other) {
+      route.routes_meet_where_patterns_do(new_route, other)
+    }
   }
 }
