@@ -88,17 +88,19 @@ pub spec fn Corridor.has_timing(self, names: [Name], stop: Int, timing: Timing) 
     and timing.dwell == @dwell_at(names[stop])
 }
 
+pub spec fn Corridor.has_stops(self, names: [Name], stops: [Stop]) -> Bool {
+  stops.size == names.size and every i, stop in stops {
+    stop.station == names[i]
+      and stop.bays == @bays_at(names[i])
+      and @has_timing(names, i, stop.timing)
+  }
+}
+
 // Times a bus that stops at just these stations. It loses no time at those that it passes.
 pub fn Corridor.stops(self, names: [Name]) -> List<Stop> {
   claim never panics
   claim succeeds == @has_in_order(names)
-  claim if succeeds {
-    result.size == names.size and every i, stop in result {
-      stop.station == names[i]
-        and stop.bays == @bays_at(names[i])
-        and @has_timing(names, i, stop.timing)
-    }
-  }
+  claim if succeeds { @has_stops(names, result) }
 
   // A bus is never due at a stop before it has left the one before.
   claim if succeeds {

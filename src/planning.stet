@@ -1,15 +1,17 @@
 // Turns a planner's request into a route that fits, or else the reason that none does.
+part proofs/planning
+
 import error
 import json { Json }
 import time
-import ./corridor { Name }
+import ./corridor { Corridor, Name, Stop }
 import ./obstacle { first_obstacle, Obstacle }
 import ./pattern { day, Headway }
-import ./route { Route }
+import ./route { Call, Route }
 import ./schedule { Hours, Schedule, SecondOfDay }
-import ./search { Fit, Search }
+import ./search { is_nearby, is_nearer, Fit, Search }
 import ./state { State }
-import ./traffic { Traffic }
+import ./traffic { fits_among, Traffic }
 
 pub type ClockTime = time.TimeOfDay where it.ms == 0, "must be a whole second"
 pub type StopNames = List<Name> where 2 <= it.size <= 100, "must list 2 to 100 stations"
@@ -32,6 +34,31 @@ fn RouteRequest.route(self, planner: Str, fit: Fit) -> Route {
   Route { planner, corridor: @corridor, schedule: fit.schedule, calls: fit.calls }
 }
 
+spec fn seconds_since_midnight(clock: ClockTime) -> Int {
+  clock.hour * 3_600 + clock.minute * 60 + clock.second
+}
+
+spec fn RouteRequest.allows(self, schedule: Schedule) -> Bool {
+  schedule.hours.from == seconds_since_midnight(@from)
+    and schedule.hours.until == seconds_since_midnight(@until)
+    and schedule.shift <= @max_shift_seconds
+}
+
+// Whether the route has the request's stops and hours, and the manager's bays and times. It may
+// have any headway.
+pub spec fn RouteRequest.describes(self, route: Route, state: State) -> Bool {
+  route.corridor == @corridor
+    and route.stations() == @stops
+    and @allows(route.schedule)
+    and state.corridors.row(@corridor) is some(corridor)
+    and route.keeps_to(corridor)
+}
+
+// Whether it also meets no other bus.
+pub spec fn RouteRequest.could_book(self, route: Route, state: State) -> Bool {
+  @describes(route, state) and fits_among(route, state.routes)
+}
+
 pub type Outcome = fits(Route) | no_room(Refusal)
 
 // `schedule` is what was asked for, with no shift, and `obstacle` is its first collision.
@@ -40,6 +67,41 @@ pub data Refusal { schedule: Schedule, obstacle: Obstacle, nearby: Route? }
 
 // Fails if the request doesn't suit its corridor.
 pub fn plan(state: State, planner: Str, asked: RouteRequest) -> Outcome {
+  claim succeeds
+    == (state.corridors.row(asked.corridor) is some(it) and it.has_in_order(asked.stops))
+
+  // I get the route that I asked for, and it meets no other bus.
+  claim if succeeds and result is :fits(route) {
+    asked.could_book(route, state)
+      and route.schedule.headway == asked.headway_seconds
+      and route.planner == planner
+  }
+
+  // If any shift and choice of bays fits, I'm not refused, and I'm shifted no further than that.
+  claim every possible: Route {
+    if succeeds
+        and asked.could_book(possible, state)
+        and possible.schedule.headway == asked.headway_seconds {
+      result is :fits(route) and route.schedule.shift <= possible.schedule.shift
+    }
+  }
+
+  // The frequency that I'm offered fits.
+  claim if succeeds and result is :no_room(refusal) and refusal.nearby is some(offer) {
+    asked.could_book(offer, state) and is_nearby(offer.schedule.headway, asked.headway_seconds)
+  }
+
+  // If any nearby frequency fits, I'm offered the nearest.
+  claim every possible: Route {
+    if succeeds
+        and result is :no_room(refusal)
+        and asked.could_book(possible, state)
+        and is_nearby(possible.schedule.headway, asked.headway_seconds) {
+      refusal.nearby is some(offer)
+        and not is_nearer(possible.schedule.headway, offer.schedule.headway, asked.headway_seconds)
+    }
+  }
+
   corridor = error.check_field("corridor", state.corridors.get(asked.corridor), "isn't a corridor")
   stops = corridor.stops(asked.stops) catch e {
     refusal = error.bad_request("must be a station of the corridor, after the stop before it")
@@ -48,11 +110,21 @@ pub fn plan(state: State, planner: Str, asked: RouteRequest) -> Outcome {
 
   traffic = Traffic.of(state.routes)
   search = Search(stops, asked.hours(), asked.max_shift_seconds, traffic)
-  if search.fit(asked.headway_seconds) is some(fit) { return :fits(asked.route(planner, fit)) }
+  proof search_misses_nothing(asked, state, search)
+  if search.fit(asked.headway_seconds) is some(fit) {
+    route = asked.route(planner, fit)
+    proof a_fit_could_be_booked(asked, state, search, fit, route)
+    return :fits(route)
+  }
 
   schedule = Schedule { hours: asked.hours(), headway: asked.headway_seconds, shift: 0 }
   obstacle = first_obstacle(asked.name, stops, schedule, traffic)
     else panic("a route that doesn't fit has a collision")
-  nearby = search.nearby_fit(asked.headway_seconds).map(fit => asked.route(planner, fit))
+  nearby = search.nearby_fit(asked.headway_seconds).map(fit => {
+    route = asked.route(planner, fit)
+    proof a_fit_could_be_booked(asked, state, search, fit, route)
+    route
+  })
+
   :no_room(Refusal { schedule, obstacle, nearby })
 }

@@ -1,0 +1,54 @@
+// Lemmas that turn what's proved of the search into facts about whole routes.
+part of planning
+
+spec fn is_search_for(asked: RouteRequest, state: State, search: Search) -> Bool {
+  state.corridors.row(asked.corridor) is some(corridor)
+    and corridor.has_in_order(asked.stops)
+    and corridor.has_stops(asked.stops, search.asked_stops)
+    and search.traffic.lists(state.routes)
+    and search.hours.from == seconds_since_midnight(asked.from)
+    and search.hours.until == seconds_since_midnight(asked.until)
+    and search.max_shift == asked.max_shift_seconds
+}
+
+proof fn search_misses_nothing(asked: RouteRequest, state: State, search: Search) {
+  require is_search_for(asked, state, search)
+  claim every route: Route {
+    if asked.could_book(route, state) { search.allows(route.schedule) }
+  } by {
+    search_allows(asked, state, search, route)
+  }
+}
+
+proof fn search_allows(asked: RouteRequest, state: State, search: Search, route: Route) {
+  require is_search_for(asked, state, search), asked.could_book(route, state)
+  claim search.allows(route.schedule)
+
+  traffic.agrees_with_the_clash_check(search.traffic, state.routes, route)
+  prove route.calls.size == search.asked_stops.size
+  prove every i, stop in search.asked_stops {
+    stop.station == route.calls[i].station
+      and stop.timing == route.calls[i].timing
+      and stop.bays.has(route.calls[i].bay)
+  }
+
+  prove every i, stop in search.asked_stops {
+    search.traffic.has_room_in(stop, route.calls[i].bay, route.schedule)
+  }
+}
+
+proof fn a_fit_could_be_booked(
+  asked: RouteRequest,
+  state: State,
+  search: Search,
+  fit: Fit,
+  route: Route,
+) {
+  require is_search_for(asked, state, search), search.is_best(fit)
+  require route.corridor == asked.corridor, route.schedule == fit.schedule, route.calls == fit.calls
+  claim asked.could_book(route, state)
+
+  traffic.agrees_with_the_clash_check(search.traffic, state.routes, route)
+  prove route.stations() == asked.stops
+  prove fits_among(route, state.routes)
+}
