@@ -50,23 +50,31 @@ pub spec fn is_unavoidable_by(
   every bay in stop.bays { collides_by(second, stop, bay, schedule, traffic) }
 }
 
+// Whether it's real, every choice of bays has had a collision by then, and some choice has had none
+// before.
+pub spec fn Obstacle.is_first(
+  self,
+  name: Str,
+  stops: [Stop],
+  schedule: Schedule,
+  traffic: Traffic,
+) -> Bool {
+  second = @collision.second
+  is_unavoidable = any stop in stops {
+    @is_real(name, stop, schedule, traffic)
+      and stop.bays.has(@bay)
+      and is_unavoidable_by(second, stop, schedule, traffic)
+  }
+
+  is_unavoidable
+    and every stop in stops { not is_unavoidable_by(second - 1, stop, schedule, traffic) }
+}
+
 // Returns the first collision that no choice of bays avoids, or none if this schedule fits.
 pub fn first_obstacle(name: Str, stops: [Stop], schedule: Schedule, traffic: Traffic) -> Obstacle? {
   claim never panics
   claim (result is none) == traffic.has_room(stops, schedule)
-  claim if result is some(found) {
-    any stop in stops {
-      found.is_real(name, stop, schedule, traffic)
-        and stop.bays.has(found.bay)
-        and is_unavoidable_by(found.collision.second, stop, schedule, traffic)
-    }
-  }
-
-  claim if result is some(found) {
-    every stop in stops {
-      not is_unavoidable_by(found.collision.second - 1, stop, schedule, traffic)
-    }
-  }
+  claim if result is some(found) { found.is_first(name, stops, schedule, traffic) }
 
   stops.filter_map(stop => at_stop(name, stop, schedule, traffic)).min_by(it => it.collision.second)
 }

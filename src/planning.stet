@@ -4,10 +4,11 @@ part proofs/planning
 import error
 import json { Json }
 import time
+import server/store
 import ./corridor { Corridor, Name, Stop }
 import ./obstacle { first_obstacle, Obstacle }
 import ./pattern { day, Headway }
-import ./route { Call, Route }
+import ./route { Bus, Call, Route }
 import ./schedule { Hours, Schedule, SecondOfDay }
 import ./search { is_nearby, is_nearer, Fit, Search }
 import ./state { State }
@@ -31,6 +32,9 @@ fn RouteRequest.hours(self) -> Hours {
 }
 
 fn RouteRequest.route(self, planner: Str, fit: Fit) -> Route {
+  proved require has_distinct_stations(fit.calls)
+  claim never panics
+
   Route { planner, corridor: @corridor, schedule: fit.schedule, calls: fit.calls }
 }
 
@@ -65,8 +69,47 @@ pub type Outcome = fits(Route) | no_room(Refusal)
 // `nearby` is the route at another headway, if one fits.
 pub data Refusal { schedule: Schedule, obstacle: Obstacle, nearby: Route? }
 
+// Whether the route has the schedule that was refused, and uses the collision's bay.
+pub spec fn Refusal.is_about(self, route: Route) -> Bool {
+  route.schedule == @schedule and any call in route.calls {
+    call.station == @obstacle.station and call.bay == @obstacle.bay
+  }
+}
+
+// Whether this route's bus would be in the collision's bay in that second.
+pub spec fn Refusal.involves(self, route: Route, bus: Bus) -> Bool {
+  any call in route.calls {
+    call.station == @obstacle.station
+      and call.bay == @obstacle.bay
+      and route.is_at(call, bus, @obstacle.collision.second)
+  }
+}
+
+// Whether the new route's bus, and a different one of the route that's named, would both be there.
+pub spec fn Refusal.is_real_for(self, name: Str, route: Route, state: State) -> Bool {
+  (collision, named) = (@obstacle.collision, @obstacle.other)
+  bus = Bus { service_day: 0, trip: collision.trip }
+  other_bus = Bus { service_day: collision.other_day, trip: collision.other_trip }
+  meets_booked = state.routes.row(named.route) is some(other)
+    and other.schedule == named.schedule
+    and @involves(other, other_bus)
+  meets_own = named.route == name
+    and named.schedule == route.schedule
+    and other_bus != bus
+    and @involves(route, other_bus)
+  @involves(route, bus) and (meets_booked or meets_own)
+}
+
 // Fails if the request doesn't suit its corridor.
 pub fn plan(state: State, planner: Str, asked: RouteRequest) -> Outcome {
+  // Only reading the booked routes can panic, if the store is damaged or has billions of them.
+  claim never panics except [
+    Traffic.add,
+    store.panic_too_many_rows,
+    store.panic_key_has_wrong_type,
+    store.panic_missing_row,
+  ]
+
   claim succeeds
     == (state.corridors.row(asked.corridor) is some(it) and it.has_in_order(asked.stops))
 
@@ -83,6 +126,30 @@ pub fn plan(state: State, planner: Str, asked: RouteRequest) -> Outcome {
         and asked.could_book(possible, state)
         and possible.schedule.headway == asked.headway_seconds {
       result is :fits(route) and route.schedule.shift <= possible.schedule.shift
+    }
+  }
+
+  // The collision that I'm shown is the first one of my route with no shift.
+  claim if succeeds and result is :no_room(refusal) {
+    asked.allows(refusal.schedule)
+      and refusal.schedule.headway == asked.headway_seconds
+      and refusal.schedule.shift == 0
+      and state.corridors.row(asked.corridor) is some(it)
+      and refusal.obstacle.is_first(
+        asked.name,
+        it.stops(asked.stops),
+        refusal.schedule,
+        Traffic.of(state.routes),
+      )
+  }
+
+  // It would really happen if my route used that bay.
+  claim every possible: Route {
+    if succeeds
+        and result is :no_room(refusal)
+        and refusal.is_about(possible)
+        and asked.describes(possible, state) {
+      refusal.is_real_for(asked.name, possible, state)
     }
   }
 
@@ -112,6 +179,7 @@ pub fn plan(state: State, planner: Str, asked: RouteRequest) -> Outcome {
   search = Search(stops, asked.hours(), asked.max_shift_seconds, traffic)
   proof search_misses_nothing(asked, state, search)
   if search.fit(asked.headway_seconds) is some(fit) {
+    proof a_fit_stops_once(asked, state, search, fit)
     route = asked.route(planner, fit)
     proof a_fit_could_be_booked(asked, state, search, fit, route)
     return :fits(route)
@@ -121,10 +189,20 @@ pub fn plan(state: State, planner: Str, asked: RouteRequest) -> Outcome {
   obstacle = first_obstacle(asked.name, stops, schedule, traffic)
     else panic("a route that doesn't fit has a collision")
   nearby = search.nearby_fit(asked.headway_seconds).map(fit => {
+    proof a_fit_stops_once(asked, state, search, fit)
     route = asked.route(planner, fit)
     proof a_fit_could_be_booked(asked, state, search, fit, route)
     route
   })
 
-  :no_room(Refusal { schedule, obstacle, nearby })
+  refusal = Refusal { schedule, obstacle, nearby }
+  prove every route: Route {
+    if refusal.is_about(route) and asked.describes(route, state) {
+      refusal.is_real_for(asked.name, route, state)
+    }
+  } by {
+    a_collision_is_real(asked, state, search, refusal, route)
+  }
+
+  :no_room(refusal)
 }

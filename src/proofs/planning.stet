@@ -52,3 +52,49 @@ proof fn a_fit_could_be_booked(
   prove route.stations() == asked.stops
   prove fits_among(route, state.routes)
 }
+
+proof fn a_collision_is_real(
+  asked: RouteRequest,
+  state: State,
+  search: Search,
+  refusal: Refusal,
+  route: Route,
+) {
+  require is_search_for(asked, state, search),
+    asked.describes(route, state),
+    refusal.is_about(route)
+  require refusal.obstacle.is_first(
+    asked.name, search.asked_stops, refusal.schedule, search.traffic,
+  )
+  claim refusal.is_real_for(asked.name, route, state)
+
+  found = refusal.obstacle
+  prove route.calls.size == search.asked_stops.size
+  prove every i, stop in search.asked_stops {
+    stop.station == route.calls[i].station and stop.timing == route.calls[i].timing
+  }
+
+  listing = traffic.Listing { station: found.station, bay: found.bay, booking: found.other }
+  prove if search.traffic.has(listing) {
+    state.routes.row(found.other.route) is some(other) and listing.is_of(other)
+  }
+
+  prove refusal.involves(route, Bus { service_day: 0, trip: found.collision.trip })
+}
+
+spec fn has_distinct_stations(calls: [Call]) -> Bool {
+  every i in 0..calls.size {
+    every j in 0..i { calls[i].station != calls[j].station }
+  }
+}
+
+proof fn a_fit_stops_once(asked: RouteRequest, state: State, search: Search, fit: Fit) {
+  require is_search_for(asked, state, search), search.is_best(fit)
+  claim has_distinct_stations(fit.calls)
+
+  if state.corridors.row(asked.corridor) is some(it) {
+    prove every i in 0..asked.stops.size {
+      every j in 0..i { it.position(asked.stops[j]) < it.position(asked.stops[i]) }
+    }
+  }
+}
