@@ -2,11 +2,25 @@
 import json { Json }
 import ./pattern { day }
 import ./planning { Refusal }
-import ./route { Call, Route }
+import ./route { Bus, Call, Route }
+import ./schedule { Schedule }
+
+// The second that a client would take this time to mean.
+pub spec fn second_of(time: [u8]) -> Int? {
+  if time.size < 8 or time[2] != ':' or time[5] != ':' { return none }
+  hours = parsed_int(time[0..2]) else return none
+  minutes = parsed_int(time[3..5]) else return none
+  seconds = parsed_int(time[6..8]) else return none
+  days = (if time.size == 8 { some(0) } else { parsed_int(time[8..]) }) else return none
+  if not (0 <= hours < 24 and 0 <= minutes < 60 and 0 <= seconds < 60) { return none }
+  ((days * 24 + hours) * 60 + minutes) * 60 + seconds
+}
 
 // Writes a second of a service day as an airline would, so "00:05:00+1" is just after the midnight
 // that ends that day.
 pub fn clock_time(second: Int) -> Text {
+  claim second_of(result) == second
+
   (days, rest) = (second.floor_div(day), second.floor_mod(day))
   time = "{(rest / 3_600).zero_pad(2)}:{(rest / 60 % 60).zero_pad(2)}:{(rest % 60).zero_pad(2)}"
   if days == 0 { time } else if days > 0 { "{time}+{days}" } else { "{time}{days}" }
@@ -28,7 +42,38 @@ pub data TimetableStop { station: Text, bay: Text, first: Stay, last: Stay }
 
 pub data Stay { arrives: Text, departs: Text }
 
+// Whether these times span just the seconds in which the clash check has that trip in the bay.
+pub spec fn spans(arrives: Text, departs: Text, route: Route, call: Call, trip: Int) -> Bool {
+  second_of(arrives) is some(from)
+    and second_of(departs) is some(until)
+    and from < until
+    and every second: Int {
+      route.is_at(call, Bus { service_day: 0, trip }, second) == (from <= second < until)
+    }
+}
+
+pub spec fn Timetable.shows(self, name: Str, route: Route) -> Bool {
+  @name == name
+    and @corridor == route.corridor
+    and second_of(@from) == route.schedule.hours.from
+    and second_of(@until) == route.schedule.hours.until
+    and @headway_seconds == route.schedule.headway
+    and @shift_seconds == route.schedule.shift
+    and every trip: Int { route.schedule.runs(trip) == (0 <= trip < @trip_count) }
+    and @stops.size == route.calls.size
+    and every i, stop in @stops { stop.shows(route, route.calls[i], @trip_count - 1) }
+}
+
+pub spec fn TimetableStop.shows(self, route: Route, call: Call, last_trip: Int) -> Bool {
+  @station == call.station
+    and @bay == call.bay
+    and spans(@first.arrives, @first.departs, route, call, 0)
+    and spans(@last.arrives, @last.departs, route, call, last_trip)
+}
+
 pub fn Timetable.new(name: Str, route: Route) -> Timetable {
+  claim result.shows(name, route)
+
   schedule = route.schedule
   Timetable {
     name,
@@ -52,6 +97,14 @@ pub data Trip is Json { number: Int, stops: List<TripStop> }
 pub data TripStop { station: Text, bay: Text, arrives: Text, departs: Text }
 
 pub fn Trip.new(route: Route, number: Int) -> Trip {
+  proved require route.schedule.runs(number)
+  claim result.number == number and result.stops.size == route.calls.size
+  claim every i, stop in result.stops {
+    stop.station == route.calls[i].station
+      and stop.bay == route.calls[i].bay
+      and spans(stop.arrives, stop.departs, route, route.calls[i], number)
+  }
+
   stops = route.calls.map(call => {
     Stay { arrives, departs } = stay(route, call, number)
     TripStop { station: call.station, bay: call.bay, arrives, departs }
@@ -61,6 +114,8 @@ pub fn Trip.new(route: Route, number: Int) -> Trip {
 }
 
 fn stay(route: Route, call: Call, trip: Int) -> Stay {
+  claim if route.schedule.runs(trip) { spans(result.arrives, result.departs, route, call, trip) }
+
   arrival = route.schedule.departure(trip) + call.timing.arrives_after
   Stay { arrives: clock_time(arrival), departs: clock_time(arrival + call.timing.dwell) }
 }
@@ -86,7 +141,30 @@ pub data FirstCollision {
   other_trip: Text,
 }
 
+// Whether this is when that bus leaves its first stop.
+pub spec fn is_departure(time: Text, schedule: Schedule, service_day: Int, trip: Int) -> Bool {
+  second_of(time)
+    == service_day * day + schedule.hours.from + schedule.shift + trip * schedule.headway
+}
+
+pub spec fn FirstCollision.shows(self, refusal: Refusal) -> Bool {
+  (collision, other) = (refusal.obstacle.collision, refusal.obstacle.other)
+  @station == refusal.obstacle.station
+    and @bay == refusal.obstacle.bay
+    and second_of(@at) == collision.second
+    and is_departure(@trip, refusal.schedule, 0, collision.trip)
+    and @other_route == other.route
+    and is_departure(@other_trip, other.schedule, collision.other_day, collision.other_trip)
+}
+
 pub fn NoRoom.new(name: Str, refusal: Refusal) -> NoRoom {
+  claim result.collision.shows(refusal)
+  claim if refusal.nearby is some(offer) {
+    result.nearby is some(shown) and shown.shows(name, offer)
+  } else {
+    result.nearby is none
+  }
+
   obstacle = refusal.obstacle
   (collision, other) = (obstacle.collision, obstacle.other)
   NoRoom {
