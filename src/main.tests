@@ -317,6 +317,22 @@ test "a former planner's routes stay, but they can't book or cancel" {
   })
 }
 
+test "a planner who is removed while booking or canceling either gets through, or changes nothing" {
+  with_corridor(ann => {
+    marta = manager()
+    _ = ann.post("/routes", route_json("old"))
+    replies = simulate(only: [], () => tasks.map_index(3, i => match i {
+      0 => ann.post("/routes", route_json("new"))
+      1 => ann.delete("/routes/old")
+      else => marta.delete("/planners/ann")
+    }))
+
+    expect replies[2].status() == 204
+    expect (replies[0].status(), marta.get("/routes/new").status()) is (201, 200) | (403, 404)
+    expect (replies[1].status(), marta.get("/routes/old").status()) is (204, 404) | (403, 200)
+  })
+}
+
 test "a corridor only changes in ways that leave its timetables as they are" {
   with_corridor(ann => {
     marta = manager()

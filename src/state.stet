@@ -57,6 +57,9 @@ fn new_routes_are_clear(before: State, after: State) -> Bool {
   // This check is enough, whatever the change did.
   claim if result and before.keeps_buses_apart() { after.keeps_buses_apart() }
 
+  // It refuses no change that keeps buses apart.
+  claim if after.keeps_buses_apart() { result }
+
   for row in after.routes.all() {
     invariant every name: Text {
       if after.routes.row(name) is some(route) and not _rest.rows_left().has(name) {
@@ -74,7 +77,8 @@ fn new_routes_are_clear(before: State, after: State) -> Bool {
 }
 
 fn State.has_room_for(self, name: Text, route: Route) -> Bool {
-  claim if result { @is_apart(name, route) }
+  proved require @routes.row(name) == route
+  claim result == @is_apart(name, route)
 
   for row in @routes.all() {
     if row.key() != name and not route.is_clear_of(row.value()) { return false }
@@ -83,8 +87,19 @@ fn State.has_room_for(self, name: Text, route: Route) -> Bool {
   route.is_clear_of_itself()
 }
 
+spec fn State.carries(self, route: Route) -> Bool {
+  @corridors.row(route.corridor) is some(corridor) and route.keeps_to(corridor)
+}
+
 // The names of this corridor's routes that it can't carry as they were booked.
 pub fn State.stranded_routes(self, corridor_name: Text) -> List<Text> {
+  claim every name: Text {
+    result.has(name)
+      == (@routes.row(name) is some(route)
+        and route.corridor == corridor_name
+        and not @carries(route))
+  }
+
   corridor = @corridors.get(corridor_name)
   var names = List<Text>()
   for row in @routes.all() {
@@ -103,6 +118,8 @@ pub State is saved_state.Stored {
   fn add_to_change(_before: State, edit after: State, edit _tx: Tx) { after.revision += 1 }
 
   fn rules(before: State, after: State, edit tx: Tx) {
+    claim if tx.broken_rule is none and before.keeps_buses_apart() { after.keeps_buses_apart() }
+
     // A new table won't compile until it's listed here.
     State { corridors, routes, revision: _ } = after
 
@@ -121,6 +138,13 @@ pub State is saved_state.Stored {
       "a route keeps to its corridor's bays and times",
       new_routes_follow and none_stranded,
     )
+
+    none_edited = routes.all_changes(
+      before.routes,
+      (_, old_route, new_route) => old_route is none or new_route is none,
+    )
+    kept_none_edited = tx.keeps_rule("a booked route is never edited", none_edited)
+    proved require kept_none_edited
 
     is_permitted = routes.all_changes(before.routes, (_, old_route, new_route) => {
       match (old_route, new_route) {

@@ -62,12 +62,17 @@ test "a route keeps to its corridor's bays and times" {
     == on_corridor
 }
 
+test "a booked route is never edited, by its planner or a manager" {
+  (user, role) = each(("ann", 1), ("marta", 2))
+  route = all_day_route(300, 0, ["2", "2"])
+  expect broken_rule(with_one_route(), user, role, state => state.routes.put("b1", route))
+    == "a booked route is never edited"
+}
+
 test "a route is only booked by its planner, or canceled by them or a manager" {
   route = all_day_route(300, 0, ["2", "2"])
   expect rule_against_booking(route, "ann", 0) == permitted
   expect rule_against_booking(route, "bo", 1) == permitted
-  expect broken_rule(with_one_route(), "ann", 1, state => state.routes.put("b1", route))
-    == permitted
 
   for (user, role, rule) in [
     ("ann", 1, ""),
