@@ -186,6 +186,19 @@ test "planners who book at the same time get different slots, or are refused" {
   })
 }
 
+test "of planners who ask for one name at the same time, just one gets it" {
+  with_corridor(ann => {
+    planners = [ann, planner("bo")]
+    replies = simulate(only: [], () => {
+      tasks.map_index(2, i => planners[i].post("/routes", route_json("b1", 300 + 300 * i)))
+    })
+
+    [won, lost] = replies.sorted_by(reply => reply.status()) else panic("there are two replies")
+    expect won.status() == 201 and lost.text_at("error") == "name_taken"
+    expect ann.get("/routes/b1").body == won.body
+  })
+}
+
 fn book_once(client: TestClient, name: Str) -> Reply {
   client.with_header("idempotency-key", name).post("/routes", route_json(name, 100))
 }

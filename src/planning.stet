@@ -48,6 +48,14 @@ spec fn RouteRequest.allows(self, schedule: Schedule) -> Bool {
     and schedule.shift <= @max_shift_seconds
 }
 
+// Whether the route has all that was asked for.
+pub spec fn RouteRequest.is_met_by(self, route: Route) -> Bool {
+  route.corridor == @corridor
+    and route.stations() == @stops
+    and @allows(route.schedule)
+    and route.schedule.headway == @headway_seconds
+}
+
 // Whether the route has the request's stops and hours, and the manager's bays and times. It may
 // have any headway.
 pub spec fn RouteRequest.describes(self, route: Route, state: State) -> Bool {

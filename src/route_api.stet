@@ -5,6 +5,7 @@ import server/http { Request, Response, SignedIn }
 import server/verbs { Verbs }
 import ./access { Planner }
 import ./corridor { Name }
+import ./draft { Draft }
 import ./paging { PageSize, Wanted }
 import ./planning { Refusal, RouteRequest }
 import ./state { database }
@@ -24,25 +25,10 @@ pub fn add_routes(edit router: http.Router<Text>) {
 }
 
 fn book(planner: Planner, request: Request, asked: RouteRequest) -> Response {
-  // A long search would hold up every other writer, so it runs first. A refusal was true when it
-  // was made, and stands. A fit is found again if someone else has made a change meanwhile.
-  (revision, draft) = database.read(request, state => {
-    (state.revision, planning.plan(state, planner.caller.id, asked))
-  })
-
+  draft = database.read(request, state => Draft(state, planner.caller.id, asked))
   database.write(request, planner.caller, (state, tx) => {
-    if state.routes.has(asked.name) { fail error.conflict(code: "name_taken") }
-    outcome = if draft is :no_room(_) or state.revision == revision {
-      draft
-    } else {
-      planning.plan(state, tx.user_id, asked)
-    }
-
-    match outcome {
-      :fits(route) => {
-        state.routes.insert(asked.name, route)
-        http.json_of(201, Timetable(asked.name, route))
-      }
+    match draft.book(edit state, tx.user_id) {
+      :fits(route) => http.json_of(201, Timetable(asked.name, route))
       :no_room(refusal) => no_room(asked.name, refusal)
     }
   })
