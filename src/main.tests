@@ -144,6 +144,18 @@ test "a second route takes a free bay, or else is shifted until it's clear" {
   })
 }
 
+test "with no greatest shift given, a route may be put back to the last second of a day" {
+  with_corridor(ann => {
+    _ = manager().put("/corridors/caracas", caracas.replace(":40", ":1").replace(":20}", ":1}"))
+    stops: List<Text> = ["calle-72", "marly"]
+    _ = ann.post("/routes", route_json("b1", 1, "00:00", "23:59:59", stops))
+    daily = route_json("b2", 86_400, "00:00", "00:00", stops, max_shift: 86_398)
+    expect ann.post("/routes", daily).status() == 409
+    reply = ann.post("/routes", daily.replace(`,"max_shift_seconds":86398`, ""))
+    expect reply.int_at("shift_seconds") == 86_399
+  })
+}
+
 test "corridors that list the same bay share it" {
   with_corridor(ann => {
     _ = manager().put("/corridors/branch", caracas.replace("heroes", "polo"))
@@ -220,6 +232,19 @@ test "whatever fails, a timetable that was sent is kept, and a retry gets the sa
   })
 }
 
+test "whatever fails, a cancellation that was confirmed stands, and other routes are untouched" {
+  with_corridor(ann => {
+    (canceled, kept) = (book_once(ann, "b0"), book_once(ann, "b1"))
+    reply = simulate(() => ann.delete("/routes/b0"))
+    left = ann.get("/routes/b0")
+    if left.status() != 404 {
+      expect reply.end is not :status(204) and left.body == canceled.body
+    }
+
+    expect ann.get("/routes/b1").body == kept.body
+  })
+}
+
 test "a refusal shows the first collision that no bay avoids" {
   with_corridor(ann => {
     _ = ann.post("/routes", route_json("b1"))
@@ -249,6 +274,18 @@ test "a trip past midnight is checked against the next day's service, whichever 
         == `{"station":"calle-72","bay":"1","at":"00:00:00",`
           + `"trip":"00:00:40","other_route":"night","other_trip":"23:58:00-1"}`
     }
+  })
+}
+
+test "a trip that lasts for days is checked against the service of the day that it arrives" {
+  with_corridor(ann => {
+    _ = manager()
+      .put("/corridors/long", caracas.replace(":120", ":86400").replace(":200", ":86400"))
+    _ = ann.post("/routes", route_json("b1"))
+    slow = route_json("slow", 600, "05:06", "05:07", ["heroes", "marly"], 0, "long")
+    expect ann.post("/routes", slow).json_at("collision")
+      == `{"station":"marly","bay":"1","at":"05:06:00+2",`
+        + `"trip":"05:06:00","other_route":"b1","other_trip":"05:00:00+2"}`
   })
 }
 

@@ -18,6 +18,11 @@ test "only a manager changes a corridor" {
   expect broken_rule(State {}, "marta", 2, state => add_corridors(edit state, 1)) == ""
   expect broken_rule(State {}, "ann", 1, state => add_corridors(edit state, 1))
     == "only a manager changes a corridor"
+
+  var before = State {}
+  add_corridors(edit before, 1)
+  expect broken_rule(before, "ann", 1, state => state.corridors.remove("c0"))
+    == "only a manager changes a corridor"
 }
 
 test "there are at most 1,000 corridors" {
@@ -59,6 +64,11 @@ test "a route keeps to its corridor's bays and times" {
   expect rule_against_booking(Route { ..all_day_route(300, 0, ["2", "2"]), corridor: "gone" })
     == on_corridor
   expect broken_rule(with_one_route(), "marta", 2, state => state.corridors.remove("short"))
+    == on_corridor
+
+  var slower = short_corridor()
+  slower.stations[1] = corridor.Station { ..slower.stations[1], run_seconds: 101 }
+  expect broken_rule(with_one_route(), "marta", 2, state => state.corridors.put("short", slower))
     == on_corridor
 }
 
