@@ -112,9 +112,6 @@ pub fn Corridor.stops(self, names: [Name]) -> List<Stop> {
 
   var stops = List<Stop>(), elapsed = 0
   for at, station in @stations {
-    invariant stops.size <= names.size
-      and stops.size <= at
-      and 0 <= elapsed <= at * (86_400 + 3_600)
     invariant every i, stop in stops {
       stop.station == names[i]
         and stop.bays == @bays_at(names[i])

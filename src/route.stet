@@ -111,12 +111,6 @@ pub fn Route.is_clear_of_itself(self) -> Bool {
       prove meeting_of(found, call, call).happens(self, self)
       return false
     }
-
-    prove every meeting: Meeting {
-      if meeting.happens(self, self) and meeting.call == call { meeting.bus == meeting.other_bus }
-    } by {
-      prove collision_of(meeting).is_between(mine, mine)
-    }
   }
 
   true

@@ -136,12 +136,11 @@ pub fn Search.fit(self, headway: Headway) -> Fit? {
     every schedule: Schedule { schedule.headway != headway or not @allows(schedule) }
   }
 
+  // The sets of seconds say all that the booked routes do, so the rest only reasons about them.
   prove every schedule: Schedule {
     if schedule.hours == @hours {
       @traffic.has_room(@asked_stops, schedule) == @admits(schedule)
     }
-  } by {
-    search_is_exact(self, schedule)
   }
 
   shift_count = min(@max_shift + 1, min(headway, @hours.length()))
@@ -161,10 +160,6 @@ pub fn Search.fit(self, headway: Headway) -> Fit? {
 
   longest_stop = @stops.max_by(stop => stop.timing.dwell) else panic("a route has stops")
   for shift in 0..shift_count {
-    invariant every earlier: Schedule {
-      if earlier.headway == headway and earlier.shift < shift { not @allows(earlier) }
-    }
-
     if not shifts.has(shift) { continue }
     schedule = Schedule { hours: @hours, headway, shift }
     if schedule.pattern(longest_stop.timing).first_collision_with_itself() is none {

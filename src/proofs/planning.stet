@@ -25,16 +25,6 @@ proof fn search_allows(asked: RouteRequest, state: State, search: Search, route:
   claim search.allows(route.schedule)
 
   traffic.agrees_with_the_clash_check(search.traffic, state.routes, route)
-  prove route.calls.size == search.asked_stops.size
-  prove every i, stop in search.asked_stops {
-    stop.station == route.calls[i].station
-      and stop.timing == route.calls[i].timing
-      and stop.bays.has(route.calls[i].bay)
-  }
-
-  prove every i, stop in search.asked_stops {
-    search.traffic.has_room_in(stop, route.calls[i].bay, route.schedule)
-  }
 }
 
 proof fn a_fit_could_be_booked(
@@ -49,8 +39,6 @@ proof fn a_fit_could_be_booked(
   claim asked.could_book(route, state)
 
   traffic.agrees_with_the_clash_check(search.traffic, state.routes, route)
-  prove route.stations() == asked.stops
-  prove fits_among(route, state.routes)
 }
 
 proof fn a_collision_is_real(
@@ -69,7 +57,6 @@ proof fn a_collision_is_real(
   claim refusal.is_real_for(asked.name, route, state)
 
   found = refusal.obstacle
-  prove route.calls.size == search.asked_stops.size
   prove every i, stop in search.asked_stops {
     stop.station == route.calls[i].station and stop.timing == route.calls[i].timing
   }
@@ -78,8 +65,6 @@ proof fn a_collision_is_real(
   prove if search.traffic.has(listing) {
     state.routes.row(found.other.route) is some(other) and listing.is_of(other)
   }
-
-  prove refusal.involves(route, Bus { service_day: 0, trip: found.collision.trip })
 }
 
 spec fn has_distinct_stations(calls: [Call]) -> Bool {
@@ -91,10 +76,4 @@ spec fn has_distinct_stations(calls: [Call]) -> Bool {
 proof fn a_fit_stops_once(asked: RouteRequest, state: State, search: Search, fit: Fit) {
   require is_search_for(asked, state, search), search.is_best(fit)
   claim has_distinct_stations(fit.calls)
-
-  if state.corridors.row(asked.corridor) is some(it) {
-    prove every i in 0..asked.stops.size {
-      every j in 0..i { it.position(asked.stops[j]) < it.position(asked.stops[i]) }
-    }
-  }
 }

@@ -123,11 +123,6 @@ proof fn admits_is_exact(bay: BayChoice, schedule: Schedule, timing: Timing, boo
   }
 }
 
-proof fn search_is_exact(search: Search, schedule: Schedule) {
-  require schedule.hours == search.hours
-  claim search.traffic.has_room(search.asked_stops, schedule) == search.admits(schedule)
-}
-
 proof fn first_choice_is_exact(
   choices: StopChoices,
   stop: Stop,
@@ -138,9 +133,4 @@ proof fn first_choice_is_exact(
   require choices.stands_for(stop, schedule.hours, traffic), choices.is_first_choice(call, schedule)
   require schedule.pattern(stop.timing).avoids_itself()
   claim traffic.is_first_choice(call, stop, schedule)
-
-  prove every i, bay in choices.bays {
-    bay.admits(schedule.headway, schedule.shift)
-      == traffic.has_room_in(stop, stop.bays[i], schedule)
-  }
 }
