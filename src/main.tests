@@ -156,6 +156,15 @@ test "with no greatest shift given, a route may be put back to the last second o
   })
 }
 
+test "a route is put back by less than one headway, even if its greatest shift is more" {
+  with_corridor(ann => {
+    // This fills Calle 72 until 05:10, so a shift of two headways would be clear of it.
+    _ = ann.post("/routes", route_json("early", 40, "04:00", "05:10"))
+    expect ann.post("/routes", route_json("b1", 300, max_shift: 900)).text_at("error") == "no_room"
+    expect ann.post("/routes", route_json("b1", 300, from: "05:10")).int_at("shift_seconds") == 0
+  })
+}
+
 test "corridors that list the same bay share it" {
   with_corridor(ann => {
     _ = manager().put("/corridors/branch", caracas.replace("heroes", "polo"))
