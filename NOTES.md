@@ -17,7 +17,7 @@
 
 ## Other rules
 - No bus leaves its first stop at `until` or later, so a shift may cost a route its last trip. If `until` equals `from`, the route runs all day.
-- Each day's pattern starts afresh. If an all-day route's headway doesn't divide the day, one gap is shorter, and that gap has to fit too.
+- Each day's pattern starts afresh. If an all-day route's headway doesn't divide the day, the gap from its last bus to the next day's first is shorter, or longer if a shift cost it a trip. That gap has to fit too.
 - A bus holds a bay at its first and last stops too. At a station that it passes, it holds none and loses no time.
 - The smallest shift that fits is chosen, and then at each stop the first bay in the manager's list that's free all day.
 - The first collision is that of the route as it was asked for, with no shift. It's the earliest one that no choice of bays avoids, and may be between two of the route's own buses.

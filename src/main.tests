@@ -165,6 +165,20 @@ test "a route is put back by less than one headway, even if its greatest shift i
   })
 }
 
+test "an all-day route's odd gap is shorter than its headway, or longer if a shift costs it a trip" {
+  with_corridor(ann => {
+    all_day = route_json("b1", 420, "00:00", "00:00")
+    unshifted = ann.post("/previews", all_day)
+    expect unshifted.text_at("stops.0.last.departs") == "23:55:00"
+    expect unshifted.text_at("stops.0.first.departs") == "00:00:00"
+
+    _ = ann.post("/routes", route_json("night", 40, "00:00", "00:05"))
+    shifted = ann.post("/routes", all_day)
+    expect shifted.text_at("stops.0.last.departs") == "23:53:20"
+    expect shifted.text_at("stops.0.first.departs") == "00:05:20"
+  })
+}
+
 test "corridors that list the same bay share it" {
   with_corridor(ann => {
     _ = manager().put("/corridors/branch", caracas.replace("heroes", "polo"))
