@@ -6,6 +6,9 @@
 - **How late may a route start?** Less than one headway after `from`, even if `max_shift_seconds` is more, since a longer shift is the same pattern without its first trips. So a route every 5 minutes from 05:00 is refused if its bay is full until 05:10. The alternative is to try every shift up to a `max_shift_seconds` that was sent.
 - **May a new route move one that's booked?** No. Only the new route's departures are shifted, since a booked timetable may have been published.
 - **Does a bay need a gap between two buses?** No. A bus may pull in during the second in which another pulls out. A manager who wants a margin adds it to the stopping time.
+- **Who may read the corridors and timetables?** Anyone who can reach the service, since anyone may join. A manager makes a planner by name alone, so they should check that the right person holds it. The alternative is that only a manager makes accounts.
+- **Can a manager be removed?** No, and no password can be changed. Starting with a new `MANAGER_NAME` adds a second manager, and the first keeps every right. The alternative is a setting that names the only manager.
+- **Can a route be changed without giving up its slot?** No. It's canceled and booked again, and another planner may take the slot in between. Until then it's in the way of its own replacement's preview. The alternative is one request that swaps them.
 
 ## Rules that must always hold
 1. Two buses are never in one bay in the same second, however rarely their patterns coincide. That includes two buses of one route, and a trip that runs past midnight into the next day's service.
@@ -22,8 +25,9 @@
 - The smallest shift that fits is chosen, and then at each stop the first bay in the manager's list that's free all day.
 - The first collision is that of the route as it was asked for, with no shift. It's the earliest one that no choice of bays avoids, and may be between two of the route's own buses.
 - A nearby frequency keeps the stops, the hours and `max_shift_seconds`. It isn't held for the planner, and `nearby` is null if none fits.
-- A route's name is unique across all corridors. To change a route, cancel it and book it again.
+- A route's name is unique across all corridors.
 - A manager can do all that a planner can. Someone who stops being a planner can't cancel their routes, which stay booked.
 - The name of a corridor, station, bay or route is 1 to 40 lower-case letters, digits or hyphens, so that a bay has only one spelling.
 - There may be 1,000 corridors and 1,000 routes. A corridor has 2 to 100 stations, each with 1 to 16 bays. A stop lasts from a second to an hour, and a run or a headway from a second to a day.
-- If another change is saved during a booking's search, it searches again with less time. On an extreme network that can get 422 `over_cpu`, which saves nothing, and the request can be sent again.
+- A preview doesn't mind a name that's taken, or the limit of 1,000 routes, so booking the same route may still be refused.
+- If a route, a corridor or a planner changes while a booking finds room, it searches again, and every other write and login waits for that. On an extreme network, many bookings at once can get 503 after 30 s, and one search of over 20 s gets 422 `over_cpu`. Either can be sent again under its `Idempotency-Key`.
