@@ -235,7 +235,7 @@ test "of planners who ask for one name at the same time, just one gets it" {
 }
 
 fn book_once(client: TestClient, name: Str) -> Reply {
-  client.with_header("idempotency-key", name).post("/routes", route_json(name, 100))
+  with_key(client, name).post("/routes", route_json(name, 100))
 }
 
 // This runs with a crash, a power loss, a full disk or a failed sync at each write in turn.
@@ -252,6 +252,48 @@ test "whatever fails, a timetable that was sent is kept, and a retry gets the sa
     }
 
     expect retries.map(reply => reply.int_at("shift_seconds")).sorted() == [0, 40]
+  })
+}
+
+const a_to_b = `{"stations":[`
+  + `{"name":"a","bays":["x"],"run_seconds":0,"dwell_seconds":30},`
+  + `{"name":"b","bays":["x"],"run_seconds":120,"dwell_seconds":30}]}`
+
+// Starts a server that has that corridor as c, and passes the scene Marta and the planner Ann.
+fn with_a_to_b(scene: fn(TestClient, TestClient)) {
+  with_server(() => {
+    marta = manager()
+    expect marta.put("/corridors/c", a_to_b).status() == 201
+    scene(marta, planner("ann"))
+  })
+}
+
+fn h13(until: Str = "23:00") -> Text {
+  route_json("h13", until: until, stops: ["a", "b"], corridor: "c")
+}
+
+fn with_key(client: TestClient, key: Str) -> TestClient {
+  client.with_header("idempotency-key", key)
+}
+
+test "a retried booking gets its first reply, though its corridor or one of its stops has gone" {
+  with_a_to_b((marta, ann) => {
+    first = with_key(ann, "k1").post("/routes", h13())
+    expect first.status() == 201 and first.int_at("trip_count") == 216
+    expect marta.delete("/routes/h13").status() == 204
+    gone = each("corridor", "stops[1]")
+    if gone == "corridor" {
+      expect marta.delete("/corridors/c").status() == 204
+    } else {
+      expect marta.put("/corridors/c", a_to_b.replace(`"b"`, `"d"`)).status() == 200
+    }
+
+    retry = with_key(ann, "k1").post("/routes", h13())
+    expect retry.status() == 201 and retry.body == first.body
+    expect ann.get("/routes").json_at("routes") == "[]"
+
+    fresh = with_key(ann, "k2").post("/routes", h13())
+    expect fresh.status() == 400 and fresh.text_at("field") == gone
   })
 }
 
