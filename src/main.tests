@@ -297,6 +297,53 @@ test "a retried booking gets its first reply, though its corridor or one of its 
   })
 }
 
+type Layout = same | slower | crowded | reversed | without_b
+type Write = book | fill_bays | cancel | save(Layout) | remove_corridor
+type Writes = List<Write> where it.size <= 6
+
+fn corridor_json(layout: Layout) -> Text {
+  match layout {
+    :same => a_to_b
+    :slower => a_to_b.replace(":120", ":180")
+    :crowded => a_to_b.replace(":30", ":600")
+    :reversed => a_to_b.replace(`"a"`, `"d"`).replace(`"b"`, `"a"`).replace(`"d"`, `"b"`)
+    :without_b => a_to_b.replace(`"b"`, `"d"`)
+  }
+}
+
+fn request_for(write: Write, marta: TestClient, ann: TestClient) -> scenarios.Call {
+  match write {
+    :book => ann.new_request("POST", "/routes", h13())
+    :fill_bays =>
+      marta.new_request("POST", "/routes", route_json("full", 30, stops: ["a", "b"], corridor: "c"))
+    :cancel => ann.new_request("DELETE", "/routes/h13", "")
+    :save(layout) => marta.new_request("PUT", "/corridors/c", corridor_json(layout))
+    :remove_corridor => marta.new_request("DELETE", "/corridors/c", "")
+  }
+}
+
+test "whatever follows a write, its retry gets the first reply and changes nothing" (
+  later: Writes,
+) {
+  with_a_to_b((marta, ann) => {
+    opening: List<Write> = [:book, :cancel]
+    var done = List<(scenarios.Call, Reply)>()
+    for i, write in opening + later {
+      request = request_for(write, with_key(marta, "k{i}"), with_key(ann, "k{i}"))
+      reply = request.send()
+      if reply.status() < 400 { done.push((request, reply)) }
+
+      network = (ann.get("/routes").body, ann.get("/corridors/c").body)
+      for (earlier, first) in done {
+        retry = earlier.send()
+        expect (retry.status(), retry.body) == (first.status(), first.body)
+      }
+
+      expect (ann.get("/routes").body, ann.get("/corridors/c").body) == network
+    }
+  })
+}
+
 test "whatever fails, a cancellation that was confirmed stands, and other routes are untouched" {
   with_corridor(ann => {
     (canceled, kept) = (book_once(ann, "b0"), book_once(ann, "b1"))

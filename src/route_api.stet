@@ -2,6 +2,7 @@
 import error
 import json { Json }
 import server/http { Request, Response, SignedIn }
+import server/saved_state
 import server/verbs { Verbs }
 import ./access { Planner }
 import ./corridor { Name }
@@ -25,6 +26,9 @@ pub fn add_routes(edit router: http.Router<Text>) {
 }
 
 fn book(planner: Planner, request: Request, asked: RouteRequest) -> Response {
+  // Only the write knows whether this is a retry, so no answer is given without it.
+  claim saved_state.Database.write called
+
   draft = database.read(request, state => Draft(state, planner.caller.id, asked))
   database.write(request, planner.caller, (state, tx) => {
     match draft.book(edit state, tx.user_id) {
