@@ -17,6 +17,7 @@
 4. My route is refused only if no starting offset of less than one headway fits, with any choice of bays. The collision that I'm shown is real, and the frequency that I'm offered fits.
 5. Once my route is booked, its timetable stays as it is, even after a crash, until I or a manager cancel it.
 6. Only a manager changes a corridor, and only those whom a manager has made planners book routes.
+7. If I send a booking that succeeded again, while its `Idempotency-Key` is remembered and I'm still a planner, I get my first reply and nothing changes, whatever has since happened to routes and corridors.
 
 ## Other rules
 - No bus leaves its first stop at `until` or later, so a shift may cost a route its last trip. If `until` equals `from`, the route runs all day.

@@ -29,7 +29,10 @@ fn book(planner: Planner, request: Request, asked: RouteRequest) -> Response {
   // Only the write knows whether this is a retry, so no answer is given without it.
   claim saved_state.Database.write called
 
-  draft = database.read(request, state => Draft(state, planner.caller.id, asked))
+  draft = database.read(request, state => Draft(state, planner.caller.id, asked)) catch e {
+    return database.write(request, planner.caller, (_, _) => fail e)
+  }
+
   database.write(request, planner.caller, (state, tx) => {
     match draft.book(edit state, tx.user_id) {
       :fits(route) => http.json_of(201, Timetable(asked.name, route))
