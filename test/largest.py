@@ -19,6 +19,9 @@ with Server() as server:
     server.expect(409, "DELETE", "/corridors/largest")
     server.expect(204, "DELETE", "/routes/solid")
 
+    first_reply = server.expect(201, "POST", "/routes", all_day_route("new", 1_201), key="k1")
+    server.expect(204, "DELETE", "/routes/new")
+
     # Every bay has a little traffic, and only the last station is full. So each nearby headway
     # fits at the 99 stops before it.
     for i in range(16):
@@ -38,3 +41,8 @@ with Server() as server:
         while not booking.done():
             server.expect(200, "PUT", "/corridors/largest", corridor)
         assert booking.result() == refusal
+
+    # Retries of the booking that once succeeded get its reply. This many searches would get 503.
+    with ThreadPoolExecutor(100) as pool:
+        retry = lambda _: server.expect(201, "POST", "/routes", all_day_route("new", 1_201), key="k1")
+        assert all(reply == first_reply for reply in pool.map(retry, range(100)))

@@ -34,10 +34,12 @@ class Server:
         self.process.wait()
         self.start()
 
-    def call(self, method, path, body=None):
+    def call(self, method, path, body=None, key=None):
         headers = {"content-type": "application/json"}
         if self.token:
             headers["authorization"] = f"Bearer {self.token}"
+        if key:
+            headers["idempotency-key"] = key
         connection = http.client.HTTPConnection("127.0.0.1", int(os.environ["PORT"]), timeout=60)
         try:
             connection.request(method, path, body and json.dumps(body), headers)
@@ -46,9 +48,9 @@ class Server:
         finally:
             connection.close()
 
-    def expect(self, status, method, path, body=None):
+    def expect(self, status, method, path, body=None, key=None):
         began = time.monotonic()
-        actual, reply = self.call(method, path, body)
+        actual, reply = self.call(method, path, body, key)
         assert actual == status, (method, path, actual, str(reply)[:300])
         if (seconds := time.monotonic() - began) > 0.25:
             print(f"{method} {path}: {seconds:.2f} s")
