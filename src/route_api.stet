@@ -26,8 +26,14 @@ pub fn add_routes(edit router: http.Router<Text>) {
 }
 
 fn book(planner: Planner, request: Request, asked: RouteRequest) -> Response {
-  // Only the write knows whether this is a retry, so no answer is given without it.
+  // Only a write knows whether this is a retry, so no answer is given without one.
   claim saved_state.Database.write called
+
+  // A retry's reply never waits on a search, which may by now be too long to finish.
+  claim before saved_state.Database.read {
+    request.header(http.HeaderToRead.of("idempotency-key")) returns none
+      or any saved_state.Database.write returned reply { not reply.is_repeat }
+  }
 
   draft = database.read(request, state => Draft(state, planner.caller.id, asked)) catch e {
     return database.write(request, planner.caller, (_, _) => fail e)
