@@ -297,6 +297,41 @@ test "a retried booking gets its first reply, though its corridor or one of its 
   })
 }
 
+test "a booking that's sent twice at once, as its route and corridor are removed, is made once" {
+  with_a_to_b((marta, ann) => {
+    (replies, canceled) = simulate(
+      only: [],
+      () => tasks.all(
+        () => tasks.map_index(2, _ => with_key(ann, "k1").post("/routes", h13())),
+        () => {
+          was_booked = marta.delete("/routes/h13").status() == 204
+          if was_booked { expect marta.delete("/corridors/c").status() == 204 }
+          was_booked
+        },
+      ),
+    )
+
+    expect replies.all(reply => reply.status() == 201 and reply.body == replies[0].body)
+    expect ann.get("/routes").int_at("routes.size") == if canceled { 0 } else { 1 }
+  })
+}
+
+test "a key is only used up by a booking that succeeds, and is remembered after a crash" {
+  with_a_to_b((marta, ann) => {
+    keyed = with_key(ann, "k1")
+    _ = marta.delete("/corridors/c")
+    expect keyed.post("/routes", h13()).status() == 400
+    _ = marta.put("/corridors/c", a_to_b)
+    first = keyed.post("/routes", h13())
+    expect first.status() == 201
+
+    kill()
+    start([])
+    expect keyed.post("/routes", h13()).body == first.body
+    expect keyed.post("/routes", h13(until: "22:00")).text_at("error") == "key_reused"
+  })
+}
+
 type Layout = same | slower | crowded | reversed | without_b
 type Write = book | fill_bays | cancel | save(Layout) | remove_corridor
 type Writes = List<Write> where it.size <= 6

@@ -35,6 +35,9 @@ fn book(planner: Planner, request: Request, asked: RouteRequest) -> Response {
       or any saved_state.Database.write returned reply { not reply.is_repeat }
   }
 
+  if first_reply(planner, request) is some(reply) { return reply }
+
+  // The first try may still be under way, so even a failure goes through a write.
   draft = database.read(request, state => Draft(state, planner.caller.id, asked)) catch e {
     return database.write(request, planner.caller, (_, _) => fail e)
   }
@@ -45,6 +48,20 @@ fn book(planner: Planner, request: Request, asked: RouteRequest) -> Response {
       :no_room(refusal) => no_room(asked.name, refusal)
     }
   })
+}
+
+// Returns the stored reply if this request is a retry. A write that rolls back and refuses leaves
+// the key unused, and the request free to make another.
+fn first_reply(planner: Planner, request: Request) -> Response? {
+  // A key that can't be read is left for the write to refuse.
+  has_key = (request.header("idempotency-key") is not none) catch _ { true }
+  if not has_key { return none }
+  reply = database.write(request, planner.caller, (_, tx) => {
+    tx.rollback()
+    http.empty(404)
+  })
+
+  if reply.is_repeat { reply } else { none }
 }
 
 // Answers as `book` would, but saves nothing and doesn't mind if the name is taken.
