@@ -1,5 +1,6 @@
 // Who may do what. A higher role includes the lower ones, and anyone who joins starts at 0.
 import server/http
+import server/members { Member, Members }
 import server/saved_state { Tx }
 import server/verbs
 import ./route { Route }
@@ -15,3 +16,11 @@ pub fn may_book(tx: Tx, route: Route) -> Bool {
 }
 
 pub fn may_cancel(tx: Tx, route: Route) -> Bool { may_book(tx, route) or tx.role >= manager_role }
+
+// Those who stop being managers when a start names this one. Only a manager replaces anyone, so one
+// is always left.
+pub fn managers_replaced_by(name: Str, everyone: Members) -> List<Member> {
+  named = everyone.any_by_name(name) else return []
+  if named.role < manager_role { return [] }
+  everyone.list().items.filter(member => member.role >= manager_role and member.id != named.id)
+}

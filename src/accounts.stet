@@ -1,9 +1,12 @@
-// Signing up, logging in, and saying who is a planner.
+// Signing up, logging in, and saying who is the manager or a planner.
 import error
+import settings
 import server/http { Anyone, NoLimit, Request, Response, SignedIn }
 import server/members
+import server/rules
+import server/saved_state { Tx }
 import server/verbs { Verbs }
-import ./access { planner_role, Manager }
+import ./access { manager_role, planner_role, Manager }
 import ./state { database }
 
 pub fn add_routes(edit router: http.Router<Text>) {
@@ -46,4 +49,28 @@ fn set_role(caller: Manager, request: Request, name: Str, role: Int) -> Response
     members.set_role(edit tx, member.id, role, members.as_staff(caller), database)
     http.empty(204)
   })
+}
+
+// Adds the manager that the settings name if they're new, and leaves them as the only one.
+pub fn appoint_manager() {
+  // This is one change, so that a crash can't leave a handover half done.
+  members.add_admin_from_env_with(
+    "MANAGER_NAME",
+    "MANAGER_PASSWORD",
+    database,
+    role: manager_role,
+    (draft, added) => demote_other_managers(edit draft.tx, added.name),
+  )
+
+  // Older data may have several managers. If it doesn't, starting mustn't need room on the disk.
+  name = settings.text("MANAGER_NAME") else return
+  if access.managers_replaced_by(name, database.members()).is_empty() { return }
+  database.change(rules.no_caller(), (_, tx) => demote_other_managers(edit tx, name))
+}
+
+fn demote_other_managers(edit tx: Tx, name: Str) {
+  tx.allow_when_full()
+  for replaced in access.managers_replaced_by(name, tx.members) {
+    members.set_role(edit tx, replaced.id, 0, members.allowed_by_app(), database)
+  }
 }
