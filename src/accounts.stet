@@ -1,6 +1,8 @@
 // Signing up, logging in, and saying who is the manager or a planner.
 import error
 import settings
+import unicode
+import server/account
 import server/http { Anyone, NoLimit, Request, Response, SignedIn }
 import server/members
 import server/rules
@@ -18,6 +20,7 @@ pub fn add_routes(edit router: http.Router<Text>) {
   router.with(members.slow, group => {
     group.write("POST /join", join)
     group.write("POST /login", log_in)
+    group.write("POST /password", change_password)
   })
 }
 
@@ -32,6 +35,25 @@ fn log_in(_: Anyone<NoLimit>, request: Request) -> Response {
 
 fn log_out(caller: SignedIn<Text>, request: Request) -> Response {
   members.log_out(request, caller, database)
+}
+
+fn change_password(caller: SignedIn<Text>, request: Request) -> Response {
+  old_password = account.password_in(request, "old_password")
+  new_password = account.password_in(request, "new_password")
+
+  // The library only refuses a member's name as their password when they join. A password that
+  // can't be read as text has a NUL, and so isn't a name.
+  as_name = some(unicode.name_key(account.text_in(request, "new_password"))) catch _ { none }
+  members.new_password(request, caller, old_password, new_password, database, (_, member) => {
+    if as_name == unicode.name_key(member.name) {
+      fail error.bad_request(
+        "the password can't be the name that you sign in with",
+        code: "bad_password",
+      )
+    }
+
+    member.to_response()
+  })
 }
 
 fn add_planner(caller: Manager, request: Request, name: http.WithSlashes) -> Response {

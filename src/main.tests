@@ -671,10 +671,81 @@ test "of several managers, only the one who is named stays, and all do if none i
   })
 }
 
+fn change_password(client: TestClient, from: Str, to: Str) -> Reply {
+  client.post("/password", json.object().put("old_password", from).put("new_password", to).finish())
+}
+
+test "a new password shuts out the old one and every earlier token, even after a crash" {
+  with_a_to_b((marta, ann) => {
+    elsewhere = enter("/login", "ann")
+    booked = with_key(ann, "k1").post("/routes", h13())
+    changed = change_password(with_key(ann, "k2"), "ann password", "a new password")
+    expect changed.status() == 200
+    for _ in 0..2 {
+      expect [ann, elsewhere].all(client => client.get("/routes").status() == 401)
+      expect change_password(with_key(ann, "k2"), "ann password", "a new password").status() == 401
+      expect log_in("ann", "ann password").status() == 401
+      expect log_in("ann", "a new password").int_at("role") == 1
+      power_loss()
+      start([])
+    }
+
+    renewed = as_user("ann").with_login(changed)
+    expect renewed.delete("/routes/h13").status() == 204
+    expect with_key(renewed, "k1").post("/routes", h13()).body == booked.body
+    expect marta.get("/routes").json_at("routes") == "[]"
+    expect scenarios.count_writes_containing("a new password") == 0
+  })
+}
+
+test "a wrong old password, or a new one that joining would refuse, changes nothing" {
+  with_server(() => {
+    member = sign_up("annabelle-r")
+    expect change_password(anonymous(), "annabelle-r password", "a new password").status() == 401
+    expect change_password(member, "a wrong password", "a new password").status() == 403
+    expect member.post("/password", `{"new_password":"a new password"}`).status() == 400
+    for weak in ["x", "", "password", "annabelle-r", " Annabelle-R", "long ".repeat(820)] {
+      expect change_password(member, "annabelle-r password", weak).status() == 400
+    }
+
+    expect member.get("/routes").status() == 200 and role_of("annabelle-r") == 0
+    expect change_password(member, "annabelle-r password", "a new password").status() == 200
+  })
+}
+
+test "a start doesn't give the manager her old password back" {
+  with_server(() => {
+    expect change_password(manager(), "marta password", "a new password").status() == 200
+    restart_naming("marta")
+    expect log_in("marta", "marta password").status() == 401
+    expect log_in("marta", "a new password").int_at("role") == 2
+  })
+}
+
+test "of two changes and a login that use one password at once, just one change keeps its access" {
+  with_server(() => {
+    clients = [sign_up("ann"), enter("/login", "ann")]
+    replies = simulate(only: [], () => tasks.map_index(3, i => match i {
+      2 => log_in("ann", "ann password")
+      else => change_password(clients[i], "ann password", "new password {i}")
+    }))
+
+    expect replies[..2].count(reply => reply.status() == 200) == 1
+    for i, reply in replies {
+      has_access =
+        reply.status() == 200 and as_user("ann").with_login(reply).get("/routes").status() == 200
+      expect has_access == (i < 2 and reply.status() == 200)
+      expect has_access == (log_in("ann", "new password {i}").status() == 200)
+    }
+  })
+}
+
 // Everyone shares the corridors and routes, so a "customer" is a planner and a plain member.
 fn set_up_customer(name: Str) -> Customer {
   marta = manager()
-  (owner, member) = (planner(name), sign_up("{name}-member"))
+  password = "{name}-member password"
+  renewal = change_password(sign_up("{name}-member"), password, password)
+  (owner, member) = (planner(name), as_user("{name}-member").with_login(renewal))
   _ = marta.put("/corridors/caracas", caracas)
   for path in ["/previews", "/routes"] { _ = owner.post(path, route_json(name.lower_ascii())) }
   _ = owner.post("/routes", route_json("{name.lower_ascii()}-2", 420))
