@@ -199,6 +199,10 @@ test "only a planner books, and only what makes sense" {
       (route_json("b1", 0), "headway_seconds"),
       (route_json("b1", from: "25:00"), "from"),
       (route_json("b1", until: "23:00:00.5"), "until"),
+      (route_json("b1", from: "24:00"), "from"),
+      (route_json("b1", until: "24:01"), "until"),
+      (route_json("b1", until: "24:00:01"), "until"),
+      (route_json("b1", until: "24:00:00.5"), "until"),
       (route_json("b1", max_shift: -1), "max_shift_seconds"),
     ] {
       reply = ann.post("/routes", body)
@@ -270,6 +274,22 @@ fn with_a_to_b(scene: fn(TestClient, TestClient)) {
 
 fn h13(until: Str = "23:00") -> Text {
   route_json("h13", until: until, stops: ["a", "b"], corridor: "c")
+}
+
+test "hours that end at 24:00 are the same as those that end at 00:00" {
+  with_a_to_b((_, ann) => {
+    until = each("24:00", "24:00:00")
+    expected = ann.post("/previews", h13(until: "00:00")).body
+    expect ann.post("/previews", h13(until)).body == expected
+
+    all_day = h13(until).replace("05:00", "00:00")
+    expect ann.post("/previews", all_day).int_at("trip_count") == 288
+
+    reply = ann.post("/routes", h13(until))
+    expect reply.status() == 201 and reply.body == expected
+    expect reply.text_at("until") == "00:00:00" and reply.int_at("trip_count") == 228
+    expect reply.text_at("stops.0.last.departs") == "23:55:00"
+  })
 }
 
 fn with_key(client: TestClient, key: Str) -> TestClient {

@@ -15,7 +15,23 @@ import ./state { State }
 import ./traffic { fits_among, Traffic }
 
 pub type ClockTime = time.TimeOfDay where it.ms == 0, "must be a whole second"
+pub type EndTime = TimeOrMidnight where it.clock.ms == 0, "must be a whole second"
 pub type StopNames = List<Name> where 2 <= it.size <= 100, "must list 2 to 100 stations"
+
+// A time of day whose midnight may also be written as 24:00.
+pub data TimeOrMidnight { clock: time.TimeOfDay }
+
+pub TimeOrMidnight is Shown {
+  fn text(self) -> Text { "{@clock}" }
+}
+
+pub TimeOrMidnight is FromText {
+  misfit = "must be a time of day, such as 09:30"
+  fn read(text: Str) -> TimeOrMidnight? {
+    clock = try time.TimeOfDay.parse(if text is "24:00" | "24:00:00" { "00:00" } else { text })
+    TimeOrMidnight { clock }
+  }
+}
 
 pub data RouteRequest is Json {
   name: Name,
@@ -23,12 +39,12 @@ pub data RouteRequest is Json {
   stops: StopNames,
   headway_seconds: Headway,
   from: ClockTime,
-  until: ClockTime,
+  until: EndTime,
   max_shift_seconds: SecondOfDay = day - 1,
 }
 
 fn RouteRequest.hours(self) -> Hours {
-  Hours { from: @from.ms_since_midnight() / 1_000, until: @until.ms_since_midnight() / 1_000 }
+  Hours { from: @from.ms_since_midnight() / 1_000, until: @until.clock.ms_since_midnight() / 1_000 }
 }
 
 fn RouteRequest.route(self, planner: Str, fit: Fit) -> Route {
@@ -44,7 +60,7 @@ spec fn seconds_since_midnight(clock: ClockTime) -> Int {
 
 spec fn RouteRequest.allows(self, schedule: Schedule) -> Bool {
   schedule.hours.from == seconds_since_midnight(@from)
-    and schedule.hours.until == seconds_since_midnight(@until)
+    and schedule.hours.until == seconds_since_midnight(@until.clock)
     and schedule.shift <= @max_shift_seconds
 }
 

@@ -48,7 +48,9 @@ fn route_request(
     stops: visits.map(visit => Name(visit.station)),
     headway_seconds: request.headway,
     from: time.TimeOfDay.from_ms_since_midnight(request.from * 1_000),
-    until: time.TimeOfDay.from_ms_since_midnight(request.until % day * 1_000),
+    until: TimeOrMidnight {
+      clock: time.TimeOfDay.from_ms_since_midnight(request.until % day * 1_000),
+    },
     max_shift_seconds: request.max_shift,
   }
 }
