@@ -68,7 +68,14 @@ fn remove_planner(caller: Manager, request: Request, name: http.WithSlashes) -> 
 fn set_role(caller: Manager, request: Request, name: Str, role: Int) -> Response {
   database.write(request, caller, (_, tx) => {
     member = error.found(tx.members.any_by_name(name))
-    members.set_role(edit tx, member.id, role, members.as_staff(caller), database)
+    members.set_role(edit tx, member.id, role, members.as_staff(caller), database) catch e {
+      if e.client_code() != "outranked" { fail e }
+      fail error.forbidden(
+        "A manager can't be made a planner or a plain member this way.",
+        code: "outranked",
+      )
+    }
+
     http.empty(204)
   })
 }

@@ -25,7 +25,10 @@ pub fn Draft.book(self, edit state: State, planner: Str) -> Outcome {
     identical(state, old state)
   }
 
-  if state.routes.has(@asked.name) { fail error.conflict(code: "name_taken") }
+  if state.routes.has(@asked.name) {
+    fail error.conflict("A route with this name is already booked.", code: "name_taken")
+  }
+
   outcome = if @outcome is :no_room(_) or state.revision == @revision {
     @outcome
   } else {

@@ -134,6 +134,20 @@ test "a planner gets a timetable, which survives a crash" {
   })
 }
 
+test "a taken name, and a change to a manager's role, are each refused with a sentence" {
+  with_corridor(ann => {
+    _ = ann.post("/routes", route_json("b1"))
+    taken = ann.post("/routes", route_json("b1"))
+    expect taken.status() == 409 and taken.text_at("error") == "name_taken"
+    expect taken.text_at("message") == "A route with this name is already booked."
+
+    outranked = manager().call(each("PUT", "DELETE"), "/planners/marta", "")
+    expect outranked.status() == 403 and outranked.text_at("error") == "outranked"
+    expect outranked.text_at("message")
+      == "A manager can't be made a planner or a plain member this way."
+  })
+}
+
 test "a second route takes a free bay, or else is shifted until it's clear" {
   with_corridor(ann => {
     _ = ann.post("/routes", route_json("b1"))
