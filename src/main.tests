@@ -747,6 +747,36 @@ test "a wrong old password, or a new one that joining would refuse, changes noth
   })
 }
 
+test "a new password that's the same as the old one is refused, and changes nothing" {
+  with_server(() => {
+    ann = sign_up("ann")
+    same = change_password(ann, "ann password", "ann password")
+    expect same.status() == 400 and same.text_at("error") == "bad_password"
+    expect change_password(ann, "a wrong password", "a wrong password").status() == 403
+    expect ann.get("/routes").status() == 200 and role_of("ann") == 0
+    expect change_password(ann, "ann password", "Ann password").status() == 200
+  })
+}
+
+test "a password is the same however it's encoded, in JSON or in a form" {
+  with_server(() => {
+    joined = anonymous().post("/join", "name=ann&password=caf%C3%A9%00password", :form)
+    ann = as_user("ann").with_login(joined)
+    form = "old_password=caf%C3%A9%00password&new_password="
+    for reply in [
+      ann.post(
+        "/password",
+        `{"old_password":"café\u0000password","new_password":"cafe\u0301\u0000password"}`,
+      ),
+      ann.post("/password", form + "cafe%CC%81%00password", :form),
+    ] {
+      expect reply.status() == 400 and reply.text_at("error") == "bad_password"
+    }
+
+    expect ann.post("/password", form + "cafe%00password", :form).status() == 200
+  })
+}
+
 test "a start doesn't give the manager her old password back" {
   with_server(() => {
     expect change_password(manager(), "marta password", "a new password").status() == 200
@@ -778,7 +808,11 @@ test "of two changes and a login that use one password at once, just one change 
 fn set_up_customer(name: Str) -> Customer {
   marta = manager()
   password = "{name}-member password"
-  renewal = change_password(sign_up("{name}-member"), password, password)
+
+  // The password is changed back, so that the first change succeeds when it's replayed.
+  changed = change_password(sign_up("{name}-member"), password, "a new password")
+  renewal =
+    change_password(as_user("{name}-member").with_login(changed), "a new password", password)
   (owner, member) = (planner(name), as_user("{name}-member").with_login(renewal))
   _ = marta.put("/corridors/caracas", caracas)
   for path in ["/previews", "/routes"] { _ = owner.post(path, route_json(name.lower_ascii())) }
