@@ -16,7 +16,7 @@ pub spec fn Obstacle.is_real(
   traffic: Traffic,
 ) -> Bool {
   pattern = schedule.pattern(stop.timing)
-  is_own = @other.route == name and @other.schedule == schedule and @other.pattern == pattern
+  is_own = @other.route == name and @other.pattern == pattern
   @station == stop.station
     and @collision.is_between(pattern, @other.pattern)
     and (traffic.at(@station, @bay).has(@other) or is_own and @collision.has_two_buses())
@@ -109,7 +109,7 @@ fn in_bay(name: Str, stop: Stop, bay: Name, schedule: Schedule, traffic: Traffic
   }
 
   station = stop.station
-  own = Booking { route: name, schedule, pattern: schedule.pattern(stop.timing) }
+  own = Booking { route: name, pattern: schedule.pattern(stop.timing) }
   var obstacles = List<Obstacle>()
   if own.pattern.first_collision_with_itself() is some(collision) {
     obstacles.push(Obstacle { station, bay, collision, other: own })

@@ -1,29 +1,29 @@
 // How one route uses one bay, and when two such patterns collide. Times are in seconds from the
 // midnight that begins a service day, so those of a trip that runs past midnight are over `day`.
-import ./corridor { DwellSeconds }
+import ./corridor { Timing }
+import ./schedule { Schedule }
+import ./series { Series }
 
 pub const day = 86_400
 
 pub type Headway = Int where 1 <= it <= day
-pub type TripCount = Int where 1 <= it <= day
 
-// A bus that leaves its first stop at midnight has arrived there the day before, and one on the
-// longest corridor runs for many days.
-pub type ServiceSecond = Int where -day <= it <= 200 * day
+// Every day, each of the schedule's buses holds the bay at this point in its trip.
+pub data Pattern { schedule: Schedule, timing: Timing }
 
-// Every day, `trips` buses arrive `headway` seconds apart, and each holds the bay for `dwell`.
-pub data Pattern {
-  first_arrival: ServiceSecond,
-  headway: Headway,
-  trips: TripCount,
-  dwell: DwellSeconds,
-} where (trips - 1) * headway < day
+pub fn Pattern.series(self) -> Series {
+  Series {
+    first_arrival: @schedule.departure(0) + @timing.arrives_after,
+    headway: @schedule.headway,
+    trips: @schedule.trips(),
+    dwell: @timing.dwell,
+  }
+}
 
 // Whether the bus on this trip is in the bay during this second. `service_day` is 0 for today's
 // service, -1 for yesterday's, and so on.
 pub spec fn Pattern.occupies(self, service_day: Int, trip: Int, second: Int) -> Bool {
-  arrival = service_day * day + @first_arrival + trip * @headway
-  0 <= trip < @trips and arrival <= second < arrival + @dwell
+  @series().occupies(service_day, trip, second)
 }
 
 // A second in which the bus on one of today's trips shares its bay with another.
@@ -52,58 +52,9 @@ pub fn Pattern.first_collision(self, other: Pattern) -> Collision? {
     }
   }
 
-  // These are the only days whose service can overlap today's.
-  earliest_day = (@first_arrival - other.end()).floor_div(day) + 1
-  latest_day = (@end() - other.first_arrival).floor_div(day)
-
-  var first: Collision? = none
-  for other_day in earliest_day..latest_day + 1 {
-    invariant every possible: Collision {
-      if possible.other_day < other_day and possible.is_between(self, other) {
-        first is some(found) and found.second <= possible.second
-      }
-    }
-
-    found = @first_collision_on(other_day, other) else continue
-    if first is some(best) and best.second <= found.second { continue }
-    first = found
-  }
-
-  first
-}
-
-// When the day's last bus leaves.
-fn Pattern.end(self) -> Int { @first_arrival + (@trips - 1) * @headway + @dwell }
-
-// It loops over the other pattern's trips, since those that are booked into a bay can't outnumber
-// the seconds in a day.
-fn Pattern.first_collision_on(self, other_day: Int, other: Pattern) -> Collision? {
-  claim if result is some(found) { found.is_between(self, other) }
-  claim every possible: Collision {
-    if possible.other_day == other_day and possible.is_between(self, other) {
-      result is some(found) and found.second <= possible.second
-    }
-  }
-
-  for other_trip in 0..other.trips {
-    other_arrival = other_day * day + other.first_arrival + other_trip * other.headway
-    trip = @first_trip_to_leave_after(other_arrival)
-    arrival = @first_arrival + trip * @headway
-    if trip < @trips and arrival < other_arrival + other.dwell {
-      return Collision { second: max(arrival, other_arrival), trip, other_day, other_trip }
-    }
-  }
-
-  none
-}
-
-// Returns `trips` or more if they have all left by then.
-fn Pattern.first_trip_to_leave_after(self, second: Int) -> Int {
-  claim result >= 0 and @first_arrival + result * @headway + @dwell > second
-  claim every trip in 0..result { @first_arrival + trip * @headway + @dwell <= second }
-
-  first_departure = @first_arrival + @dwell
-  if second < first_departure { 0 } else { (second - first_departure) / @headway + 1 }
+  series.Overlap { second, trip, other_day, other_trip } =
+    try @series().first_overlap(other.series())
+  Collision { second, trip, other_day, other_trip }
 }
 
 // Returns the first collision of one of today's buses with another of the same pattern.
@@ -115,10 +66,11 @@ pub fn Pattern.first_collision_with_itself(self) -> Collision? {
     }
   }
 
-  if @end() - day > @first_arrival {
-    Collision { second: @first_arrival, trip: 0, other_day: -1, other_trip: @trips - 1 }
-  } else if @trips > 1 and @dwell > @headway {
-    Collision { second: @first_arrival + @headway, trip: 1, other_day: 0, other_trip: 0 }
+  buses = @series()
+  if buses.end() - day > buses.first_arrival {
+    Collision { second: buses.first_arrival, trip: 0, other_day: -1, other_trip: buses.trips - 1 }
+  } else if buses.trips > 1 and buses.dwell > buses.headway {
+    Collision { second: buses.first_arrival + buses.headway, trip: 1, other_day: 0, other_trip: 0 }
   } else {
     none
   }

@@ -115,10 +115,10 @@ pub spec fn Refusal.is_real_for(self, name: Str, route: Route, state: State) -> 
   bus = Bus { service_day: 0, trip: collision.trip }
   other_bus = Bus { service_day: collision.other_day, trip: collision.other_trip }
   meets_booked = state.routes.row(named.route) is some(other)
-    and other.schedule == named.schedule
+    and other.schedule == named.pattern.schedule
     and @involves(other, other_bus)
   meets_own = named.route == name
-    and named.schedule == route.schedule
+    and named.pattern.schedule == route.schedule
     and other_bus != bus
     and @involves(route, other_bus)
   @involves(route, bus) and (meets_booked or meets_own)

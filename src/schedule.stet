@@ -1,6 +1,7 @@
 // When a route's buses leave its first stop.
 import ./corridor { Timing }
-import ./pattern { day, Headway, Pattern, TripCount }
+import ./pattern { day, Headway, Pattern }
+import ./series { TripCount }
 
 pub type SecondOfDay = Int where 0 <= it < day
 
@@ -33,11 +34,4 @@ pub fn Schedule.trips(self) -> TripCount {
 pub fn Schedule.departure(self, trip: Int) -> Int { @hours.from + @shift + trip * @headway }
 
 // How these buses use their bay at a stop.
-pub fn Schedule.pattern(self, timing: Timing) -> Pattern {
-  Pattern {
-    first_arrival: @departure(0) + timing.arrives_after,
-    headway: @headway,
-    trips: @trips(),
-    dwell: timing.dwell,
-  }
-}
+pub fn Schedule.pattern(self, timing: Timing) -> Pattern { Pattern { schedule: self, timing } }

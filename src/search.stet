@@ -7,6 +7,7 @@ import ./pattern { day, Collision, Headway, Pattern }
 import ./route { Call }
 import ./schedule { Hours, Schedule, SecondOfDay }
 import ./second_set { SecondSet }
+import ./series { Series }
 import ./traffic { Booking, Traffic }
 
 const max_headway_change = 600
@@ -85,21 +86,21 @@ fn blocked_departures(hours: Hours, timing: Timing, bookings: [Booking]) -> Seco
 
     // A booked bus blocks this many departures in a row. With the first of them, our bus would
     // still be in the bay for one second after that one arrives.
-    pattern = booking.pattern
-    width = timing.dwell + pattern.dwell - 1
-    first = pattern.first_arrival - timing.dwell + 1 - timing.arrives_after - hours.from
+    series = booking.pattern.series()
+    width = timing.dwell + series.dwell - 1
+    first = series.first_arrival - timing.dwell + 1 - timing.arrives_after - hours.from
 
     spec earlier = blocked
-    for trip in 0..pattern.trips {
+    for trip in 0..series.trips {
       invariant every departure: Int {
         blocked.holds(departure)
           == (earlier.holds(departure)
             or 0 <= departure < hours.length() and any done in 0..trip {
-              meets(hours.from + departure + timing.arrives_after, timing.dwell, pattern, done)
+              meets(hours.from + departure + timing.arrives_after, timing.dwell, series, done)
             })
       }
 
-      from = (first + trip * pattern.headway).floor_mod(day)
+      from = (first + trip * series.headway).floor_mod(day)
       blocked.add_range(from, min(from + width, hours.length()))
       blocked.add_range(0, min(from + width - day, hours.length()))  // the part that wraps around
     }

@@ -154,7 +154,7 @@ pub spec fn FirstCollision.shows(self, refusal: Refusal) -> Bool {
     and second_of(@at) == collision.second
     and is_departure(@trip, refusal.schedule, 0, collision.trip)
     and @other_route == other.route
-    and is_departure(@other_trip, other.schedule, collision.other_day, collision.other_trip)
+    and is_departure(@other_trip, other.pattern.schedule, collision.other_day, collision.other_trip)
 }
 
 pub fn NoRoom.new(name: Str, refusal: Refusal) -> NoRoom {
@@ -175,7 +175,7 @@ pub fn NoRoom.new(name: Str, refusal: Refusal) -> NoRoom {
       trip: clock_time(refusal.schedule.departure(collision.trip)),
       other_route: other.route,
       other_trip: clock_time(
-        collision.other_day * day + other.schedule.departure(collision.other_trip)
+        collision.other_day * day + other.pattern.schedule.departure(collision.other_trip)
       ),
     },
     nearby: refusal.nearby.map(route => Timetable(name, route)),

@@ -8,7 +8,7 @@ import ./schedule { Schedule }
 pub type Routes = store.Table<Text, Route>
 
 // One route's use of one bay.
-pub data Booking { route: Text, schedule: Schedule, pattern: Pattern }
+pub data Booking { route: Text, pattern: Pattern }
 
 // A booking under the bay where it might be listed.
 pub spec data Listing { station: Name, bay: Name, booking: Booking }
@@ -16,7 +16,6 @@ pub spec data Listing { station: Name, bay: Name, booking: Booking }
 pub spec fn Listing.is_call(self, call: Call, schedule: Schedule) -> Bool {
   @station == call.station
     and @bay == call.bay
-    and @booking.schedule == schedule
     and @booking.pattern == schedule.pattern(call.timing)
 }
 
@@ -70,7 +69,7 @@ pub fn Traffic.add(edit self, name: Str, route: Route) {
     }
 
     pattern = route.schedule.pattern(call.timing)
-    booking = Booking { route: name, schedule: route.schedule, pattern }
+    booking = Booking { route: name, pattern }
     @by_bay.get_or_insert((call.station, call.bay), []).push(booking)
   }
 }
@@ -134,11 +133,7 @@ pub proof fn agrees_with_the_clash_check(traffic: Traffic, routes: Routes, new_r
         traffic.has(Listing {
           station: call.station,
           bay: call.bay,
-          booking: Booking {
-            route: name,
-            schedule: other.schedule,
-            pattern: other.schedule.pattern(call.timing),
-          },
+          booking: Booking { route: name, pattern: other.schedule.pattern(call.timing) },
         })
       }
     }

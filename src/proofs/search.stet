@@ -2,7 +2,7 @@
 part of search
 
 // Whether a bus that arrives then would meet the one on this trip, of any day's service.
-spec fn meets(arrival: Int, dwell: Int, other: Pattern, trip: Int) -> Bool {
+spec fn meets(arrival: Int, dwell: Int, other: Series, trip: Int) -> Bool {
   other_arrival = other.first_arrival + trip * other.headway
   (arrival + dwell - 1 - other_arrival).floor_mod(day) < dwell + other.dwell - 1
 }
@@ -10,7 +10,9 @@ spec fn meets(arrival: Int, dwell: Int, other: Pattern, trip: Int) -> Bool {
 spec fn is_blocked(departure: Int, hours: Hours, timing: Timing, bookings: [Booking]) -> Bool {
   arrival = hours.from + departure + timing.arrives_after
   0 <= departure < hours.length() and any booking in bookings {
-    any trip in 0..booking.pattern.trips { meets(arrival, timing.dwell, booking.pattern, trip) }
+    any trip in 0..booking.pattern.series().trips {
+      meets(arrival, timing.dwell, booking.pattern.series(), trip)
+    }
   }
 }
 
@@ -59,21 +61,36 @@ spec fn Search.admits(self, schedule: Schedule) -> Bool {
 }
 
 proof fn meets_is_exact(mine: Pattern, other: Pattern) {
-  claim mine.avoids(other) == every trip in 0..mine.trips {
-    every other_trip in 0..other.trips {
-      not meets(mine.first_arrival + trip * mine.headway, mine.dwell, other, other_trip)
+  claim mine.avoids(other) == every trip in 0..mine.series().trips {
+    every other_trip in 0..other.series().trips {
+      not meets(
+        mine.series().first_arrival + trip * mine.series().headway,
+        mine.series().dwell,
+        other.series(),
+        other_trip,
+      )
     }
   }
 
   prove every it: Collision {
     if it.is_between(mine, other) {
-      meets(mine.first_arrival + it.trip * mine.headway, mine.dwell, other, it.other_trip)
+      meets(
+        mine.series().first_arrival + it.trip * mine.series().headway,
+        mine.series().dwell,
+        other.series(),
+        it.other_trip,
+      )
     }
   }
 
-  prove every trip in 0..mine.trips {
-    every other_trip in 0..other.trips {
-      if meets(mine.first_arrival + trip * mine.headway, mine.dwell, other, other_trip) {
+  prove every trip in 0..mine.series().trips {
+    every other_trip in 0..other.series().trips {
+      if meets(
+        mine.series().first_arrival + trip * mine.series().headway,
+        mine.series().dwell,
+        other.series(),
+        other_trip,
+      ) {
         not mine.avoids(other)
       }
     }
@@ -83,13 +100,18 @@ proof fn meets_is_exact(mine: Pattern, other: Pattern) {
 }
 
 proof fn a_meeting_collides(mine: Pattern, trip: Int, other: Pattern, other_trip: Int) {
-  require 0 <= trip < mine.trips, 0 <= other_trip < other.trips
-  require meets(mine.first_arrival + trip * mine.headway, mine.dwell, other, other_trip)
+  require 0 <= trip < mine.series().trips, 0 <= other_trip < other.series().trips
+  require meets(
+    mine.series().first_arrival + trip * mine.series().headway,
+    mine.series().dwell,
+    other.series(),
+    other_trip,
+  )
   claim not mine.avoids(other)
 
-  arrival = mine.first_arrival + trip * mine.headway
-  other_arrival = other.first_arrival + other_trip * other.headway
-  other_day = (arrival + mine.dwell - 1 - other_arrival).floor_div(day)
+  arrival = mine.series().first_arrival + trip * mine.series().headway
+  other_arrival = other.series().first_arrival + other_trip * other.series().headway
+  other_day = (arrival + mine.series().dwell - 1 - other_arrival).floor_div(day)
   second = max(arrival, other_arrival + other_day * day)
   prove Collision { second, trip, other_day, other_trip }.is_between(mine, other)
 }
@@ -104,9 +126,14 @@ proof fn admits_is_exact(bay: BayChoice, schedule: Schedule, timing: Timing, boo
 
   mine = schedule.pattern(timing)
   prove every booking in bookings {
-    mine.avoids(booking.pattern) == every trip in 0..mine.trips {
-      every other_trip in 0..booking.pattern.trips {
-        not meets(mine.first_arrival + trip * mine.headway, mine.dwell, booking.pattern, other_trip)
+    mine.avoids(booking.pattern) == every trip in 0..mine.series().trips {
+      every other_trip in 0..booking.pattern.series().trips {
+        not meets(
+          mine.series().first_arrival + trip * mine.series().headway,
+          mine.series().dwell,
+          booking.pattern.series(),
+          other_trip,
+        )
       }
     }
   } by {
@@ -115,9 +142,14 @@ proof fn admits_is_exact(bay: BayChoice, schedule: Schedule, timing: Timing, boo
 
   prove every trip in 0..day {
     bay.blocked.holds(schedule.shift + trip * schedule.headway)
-      == (trip < mine.trips and any booking in bookings {
-        any other_trip in 0..booking.pattern.trips {
-          meets(mine.first_arrival + trip * mine.headway, mine.dwell, booking.pattern, other_trip)
+      == (trip < mine.series().trips and any booking in bookings {
+        any other_trip in 0..booking.pattern.series().trips {
+          meets(
+            mine.series().first_arrival + trip * mine.series().headway,
+            mine.series().dwell,
+            booking.pattern.series(),
+            other_trip,
+          )
         }
       })
   }
