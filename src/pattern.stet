@@ -1,7 +1,7 @@
 // How one route uses one bay, and when two such patterns collide. Times are in seconds from the
 // midnight that begins a service day, so those of a trip that runs past midnight are over `day`.
 import ./corridor { Timing }
-import ./schedule { Schedule }
+import ./schedule { Schedule, TripId }
 import ./series { Series }
 
 pub const day = 86_400
@@ -11,23 +11,28 @@ pub type Headway = Int where 1 <= it <= day
 // Every day, each of the schedule's buses holds the bay at this point in its trip.
 pub data Pattern { schedule: Schedule, timing: Timing }
 
-pub fn Pattern.series(self) -> Series {
+// The buses of one of its periods.
+pub fn Pattern.series(self, at: Int) -> Series {
+  require 0 <= at < @schedule.periods.size
+
+  period = @schedule.periods[at]
   Series {
-    first_arrival: @schedule.departure(0) + @timing.arrives_after,
-    headway: @schedule.headway,
-    trips: @schedule.trips(),
+    first_arrival: period.start + @schedule.shift + @timing.arrives_after,
+    headway: period.headway,
+    trips: period.trips(@schedule.shift),
     dwell: @timing.dwell,
   }
 }
 
 // Whether the bus on this trip is in the bay during this second. `service_day` is 0 for today's
 // service, -1 for yesterday's, and so on.
-pub spec fn Pattern.occupies(self, service_day: Int, trip: Int, second: Int) -> Bool {
-  @series().occupies(service_day, trip, second)
+pub spec fn Pattern.occupies(self, service_day: Int, trip: TripId, second: Int) -> Bool {
+  0 <= trip.period < @schedule.periods.size
+    and @series(trip.period).occupies(service_day, trip.index, second)
 }
 
 // A second in which the bus on one of today's trips shares its bay with another.
-pub data Collision { second: Int, trip: Int, other_day: Int, other_trip: Int }
+pub data Collision { second: Int, trip: TripId, other_day: Int, other_trip: TripId }
 
 pub spec fn Collision.is_between(self, mine: Pattern, other: Pattern) -> Bool {
   mine.occupies(0, @trip, @second) and other.occupies(@other_day, @other_trip, @second)
@@ -52,9 +57,22 @@ pub fn Pattern.first_collision(self, other: Pattern) -> Collision? {
     }
   }
 
-  series.Overlap { second, trip, other_day, other_trip } =
-    try @series().first_overlap(other.series())
-  Collision { second, trip, other_day, other_trip }
+  var first: Collision? = none
+  for period in 0..@schedule.periods.size {
+    mine = @series(period)
+    for other_period in 0..other.schedule.periods.size {
+      found = mine.first_overlap(other.series(other_period)) else continue
+      if first is some(best) and best.second <= found.second { continue }
+      first = Collision {
+        second: found.second,
+        trip: TripId { period, index: found.trip },
+        other_day: found.other_day,
+        other_trip: TripId { period: other_period, index: found.other_trip },
+      }
+    }
+  }
+
+  first
 }
 
 // Returns the first collision of one of today's buses with another of the same pattern.
@@ -66,14 +84,27 @@ pub fn Pattern.first_collision_with_itself(self) -> Collision? {
     }
   }
 
-  buses = @series()
-  if buses.end() - day > buses.first_arrival {
-    Collision { second: buses.first_arrival, trip: 0, other_day: -1, other_trip: buses.trips - 1 }
-  } else if buses.trips > 1 and buses.dwell > buses.headway {
-    Collision { second: buses.first_arrival + buses.headway, trip: 1, other_day: 0, other_trip: 0 }
-  } else {
-    none
+  // If any two buses meet, then so do two in a row.
+  count = @schedule.periods.size
+  for period in 0..count {
+    (buses, trip) = (@series(period), TripId { period, index: 0 })
+    (other_day, previous) = if period == 0 { (-1, count - 1) } else { (0, period - 1) }
+    if other_day * day + @series(previous).end() > buses.first_arrival {
+      other_trip = @schedule.last_trip_of(previous)
+      return Collision { second: buses.first_arrival, trip, other_day, other_trip }
+    }
+
+    if buses.trips > 1 and buses.dwell > buses.headway {
+      return Collision {
+        second: buses.first_arrival + buses.headway,
+        trip: TripId { period, index: 1 },
+        other_day: 0,
+        other_trip: trip,
+      }
+    }
   }
+
+  none
 }
 
 pub spec fn Collision.has_two_buses(self) -> Bool { @other_day != 0 or @other_trip != @trip }

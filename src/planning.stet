@@ -10,7 +10,7 @@ import ./obstacle { first_obstacle, Obstacle }
 import ./pattern { day, Headway }
 import ./route { Bus, Call, Route }
 import ./schedule { Hours, Schedule, SecondOfDay }
-import ./search { is_nearby, is_nearer, Fit, Search }
+import ./search { is_nearby, is_nearer, one_period, Fit, Search }
 import ./state { State }
 import ./traffic { fits_among, Traffic }
 
@@ -59,8 +59,9 @@ spec fn seconds_since_midnight(clock: ClockTime) -> Int {
 }
 
 spec fn RouteRequest.allows(self, schedule: Schedule) -> Bool {
-  schedule.hours.from == seconds_since_midnight(@from)
-    and schedule.hours.until == seconds_since_midnight(@until.clock)
+  schedule.periods.size == 1
+    and schedule.periods[0].start == seconds_since_midnight(@from)
+    and schedule.periods[0].end % day == seconds_since_midnight(@until.clock)
     and schedule.shift <= @max_shift_seconds
 }
 
@@ -69,7 +70,7 @@ pub spec fn RouteRequest.is_met_by(self, route: Route) -> Bool {
   route.corridor == @corridor
     and route.stations() == @stops
     and @allows(route.schedule)
-    and route.schedule.headway == @headway_seconds
+    and route.schedule.periods[0].headway == @headway_seconds
 }
 
 // Whether the route has the request's stops and hours, and the manager's bays and times. It may
@@ -140,7 +141,7 @@ pub fn plan(state: State, planner: Str, asked: RouteRequest) -> Outcome {
   // I get the route that I asked for, and it meets no other bus.
   claim if succeeds and result is :fits(route) {
     asked.could_book(route, state)
-      and route.schedule.headway == asked.headway_seconds
+      and route.schedule.periods[0].headway == asked.headway_seconds
       and route.planner == planner
   }
 
@@ -148,7 +149,7 @@ pub fn plan(state: State, planner: Str, asked: RouteRequest) -> Outcome {
   claim every possible: Route {
     if succeeds
         and asked.could_book(possible, state)
-        and possible.schedule.headway == asked.headway_seconds {
+        and possible.schedule.periods[0].headway == asked.headway_seconds {
       result is :fits(route) and route.schedule.shift <= possible.schedule.shift
     }
   }
@@ -156,7 +157,7 @@ pub fn plan(state: State, planner: Str, asked: RouteRequest) -> Outcome {
   // The collision that I'm shown is the first one of my route with no shift.
   claim if succeeds and result is :no_room(refusal) {
     asked.allows(refusal.schedule)
-      and refusal.schedule.headway == asked.headway_seconds
+      and refusal.schedule.periods[0].headway == asked.headway_seconds
       and refusal.schedule.shift == 0
       and state.corridors.row(asked.corridor) is some(it)
       and refusal.obstacle.is_first(
@@ -179,7 +180,8 @@ pub fn plan(state: State, planner: Str, asked: RouteRequest) -> Outcome {
 
   // The frequency that I'm offered fits.
   claim if succeeds and result is :no_room(refusal) and refusal.nearby is some(offer) {
-    asked.could_book(offer, state) and is_nearby(offer.schedule.headway, asked.headway_seconds)
+    asked.could_book(offer, state)
+      and is_nearby(offer.schedule.periods[0].headway, asked.headway_seconds)
   }
 
   // If any nearby frequency fits, I'm offered the nearest.
@@ -187,9 +189,13 @@ pub fn plan(state: State, planner: Str, asked: RouteRequest) -> Outcome {
     if succeeds
         and result is :no_room(refusal)
         and asked.could_book(possible, state)
-        and is_nearby(possible.schedule.headway, asked.headway_seconds) {
+        and is_nearby(possible.schedule.periods[0].headway, asked.headway_seconds) {
       refusal.nearby is some(offer)
-        and not is_nearer(possible.schedule.headway, offer.schedule.headway, asked.headway_seconds)
+        and not is_nearer(
+          possible.schedule.periods[0].headway,
+          offer.schedule.periods[0].headway,
+          asked.headway_seconds,
+        )
     }
   }
 
@@ -209,7 +215,7 @@ pub fn plan(state: State, planner: Str, asked: RouteRequest) -> Outcome {
     return :fits(route)
   }
 
-  schedule = Schedule { hours: asked.hours(), headway: asked.headway_seconds, shift: 0 }
+  schedule = one_period(asked.hours(), asked.headway_seconds, 0)
   obstacle = first_obstacle(asked.name, stops, schedule, traffic)
     else panic("a route that doesn't fit has a collision")
   nearby = search.nearby_fit(asked.headway_seconds).map(fit => {

@@ -1,7 +1,7 @@
 // A route as it's booked, and the check that it shares no bay with another bus.
 import ./corridor { Corridor, Name, Timing }
 import ./pattern { day, Collision }
-import ./schedule { Schedule }
+import ./schedule { Schedule, TripId }
 
 // Every trip of a route makes the same calls, so it uses one bay at a station all day.
 pub data Call { station: Name, bay: Name, timing: Timing }
@@ -31,13 +31,15 @@ pub fn Route.follows(self, corridor: Corridor) -> Bool {
 }
 
 // One trip of one day's service. Day 0 is any day that you like, and the others count from it.
-pub spec data Bus { service_day: Int, trip: Int }
+pub spec data Bus { service_day: Int, trip: TripId }
 
 // Whether this bus of the route is making the call during that second, counted from day 0.
 pub spec fn Route.is_at(self, call: Call, bus: Bus, second: Int) -> Bool {
-  start = bus.service_day * day + @schedule.hours.from + @schedule.shift
-  arrival = start + bus.trip * @schedule.headway + call.timing.arrives_after
-  @schedule.runs(bus.trip) and arrival <= second < arrival + call.timing.dwell
+  if not @schedule.runs(bus.trip) { return false }
+  period = @schedule.periods[bus.trip.period]
+  start = bus.service_day * day + period.start + @schedule.shift
+  arrival = start + bus.trip.index * period.headway + call.timing.arrives_after
+  arrival <= second < arrival + call.timing.dwell
 }
 
 // What must never happen: two buses in one bay in the same second.
@@ -201,9 +203,7 @@ spec fn meeting_of(collision: Collision, call: Call, other_call: Call) -> Meetin
 
 // Every day is alike, so a meeting on any day has its twin in today's service.
 spec fn collision_of(meeting: Meeting) -> Collision {
-  require 0 <= meeting.bus.trip < day,
-    0 <= meeting.other_bus.trip < day,
-    -1_000 <= meeting.other_bus.service_day - meeting.bus.service_day <= 1_000,
+  require -1_000 <= meeting.other_bus.service_day - meeting.bus.service_day <= 1_000,
     -day <= meeting.second - meeting.bus.service_day * day <= 1_000 * day
 
   Collision {

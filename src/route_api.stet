@@ -101,7 +101,10 @@ fn list_trips(_: SignedIn<Text>, request: Request, name: Name, wanted: WantedTri
     route = error.found(state.routes.get(name))
     end = min(wanted.from + wanted.limit, route.schedule.trips())
     var trips = List<Trip>()
-    for number in wanted.from..end { trips.push(Trip(route, number)) }
+    for number in wanted.from..end {
+      trips.push(Trip.of(route, number) else panic("the day has this many trips"))
+    }
+
     Trips { trips, next: if end < route.schedule.trips() { end } else { none } }
   })
 }

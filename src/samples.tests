@@ -2,8 +2,9 @@
 import ./corridor { Corridor, Name, Station }
 import ./model { ModelStation }
 import ./pattern { Headway }
+import ./period { Period }
 import ./route { Call, Route }
-import ./schedule { Hours, Schedule, SecondOfDay }
+import ./schedule { Schedule, SecondOfDay }
 
 pub fn short_corridor() -> Corridor {
   Corridor {
@@ -14,6 +15,14 @@ pub fn short_corridor() -> Corridor {
   }
 }
 
+// Each period is given as its start, its end and its headway.
+pub fn schedule_of(periods: [(Int, Int, Int)], shift: SecondOfDay = 0) -> Schedule {
+  Schedule {
+    periods: periods.map(((start, end, headway)) => Period { start, end, headway }),
+    shift,
+  }
+}
+
 // One of Ann's routes on that corridor, which runs all day and uses these bays at a and at b.
 pub fn all_day_route(headway: Headway, shift: SecondOfDay, bays: [Name]) -> Route {
   var calls = List<Call>()
@@ -21,7 +30,7 @@ pub fn all_day_route(headway: Headway, shift: SecondOfDay, bays: [Name]) -> Rout
     calls.push(Call { station: stop.station, bay: bays[i], timing: stop.timing })
   }
 
-  schedule = Schedule { hours: Hours { from: 0, until: 0 }, headway, shift }
+  schedule = schedule_of([(0, 86_400, headway)], shift)
   Route { planner: "ann", corridor: "short", schedule, calls }
 }
 

@@ -1,9 +1,72 @@
 // When a route's buses leave its first stop.
+import server/store
 import ./corridor { Timing }
 import ./pattern { day, Headway, Pattern }
-import ./series { TripCount }
+import ./period { Period, Periods }
 
 pub type SecondOfDay = Int where 0 <= it < day
+
+// Every period is put back by the same `shift`, and each starts afresh.
+pub data Schedule { periods: Periods, shift: SecondOfDay }
+  where every period in periods { shift < period.shift_limit() }
+
+// One of a day's trips. Both the periods and each period's trips count from 0.
+pub data TripId { period: Int, index: Int }
+
+pub spec fn Schedule.runs(self, trip: TripId) -> Bool {
+  0 <= trip.period < @periods.size and @periods[trip.period].runs(@shift, trip.index)
+}
+
+// Whether this trip runs, and leaves its first stop in that second of its service day.
+pub spec fn Schedule.leaves(self, trip: TripId, second: Int) -> Bool {
+  @runs(trip)
+    and second == @periods[trip.period].start + @shift + trip.index * @periods[trip.period].headway
+}
+
+pub fn Schedule.departure(self, trip: TripId) -> Int {
+  require 0 <= trip.period < @periods.size
+  claim if @runs(trip) { @leaves(trip, result) }
+
+  period = @periods[trip.period]
+  period.start + @shift + trip.index * period.headway
+}
+
+pub fn Schedule.last_trip_of(self, period: Int) -> TripId {
+  require 0 <= period < @periods.size
+
+  TripId { period, index: @periods[period].trips(@shift) - 1 }
+}
+
+pub fn Schedule.trips(self) -> Int { @periods.sum(period => period.trips(@shift)) }
+
+// Trips are numbered from 0 through all of the periods. Returns none after the last.
+pub fn Schedule.trip(self, number: Size) -> TripId? {
+  var index: Int = number
+  for at, period in @periods {
+    if index < period.trips(@shift) { return TripId { period: at, index } }
+    index -= period.trips(@shift)
+  }
+
+  none
+}
+
+// How these buses use their bay at a stop.
+pub fn Schedule.pattern(self, timing: Timing) -> Pattern { Pattern { schedule: self, timing } }
+
+pub Schedule is store.Row {
+  version = 2
+  fn upgrade(take old: ScheduleV1) -> Schedule {
+    start = old.hours.from
+    period = Period { start, end: start + old.hours.length(), headway: old.headway }
+    Schedule { periods: [period], shift: old.shift }
+  }
+}
+
+// A schedule as it was saved before routes had periods.
+data ScheduleV1 { hours: Hours, headway: Headway, shift: SecondOfDay }
+  where shift < headway and shift < hours.length()
+
+pub ScheduleV1 is store.Row
 
 // Operating hours, which include the second `from` but not the second `until`. They run past
 // midnight if `until` is the earlier, and all day if the two are equal.
@@ -14,24 +77,3 @@ pub fn Hours.length(self) -> Int {
 
   if @from < @until { @until - @from } else { @until + day - @from }
 }
-
-// The first bus leaves `shift` seconds after the hours begin, and one follows every `headway`
-// until they end. Each day starts afresh.
-pub data Schedule { hours: Hours, headway: Headway, shift: SecondOfDay }
-  where shift < headway and shift < hours.length()
-
-pub spec fn Schedule.runs(self, trip: Int) -> Bool {
-  trip >= 0 and @shift + trip * @headway < @hours.length()
-}
-
-pub fn Schedule.trips(self) -> TripCount {
-  claim every trip: Int { @runs(trip) == (0 <= trip < result) }
-  claim (result - 1) * @headway < day
-
-  (@hours.length() - @shift - 1) / @headway + 1
-}
-
-pub fn Schedule.departure(self, trip: Int) -> Int { @hours.from + @shift + trip * @headway }
-
-// How these buses use their bay at a stop.
-pub fn Schedule.pattern(self, timing: Timing) -> Pattern { Pattern { schedule: self, timing } }

@@ -1,7 +1,9 @@
+import ./samples { schedule_of }
+
 const hour = 3_600
 
 fn trips(from: SecondOfDay, until: SecondOfDay, headway: Headway, shift: SecondOfDay) -> Int {
-  Schedule { hours: Hours { from, until }, headway, shift }.trips()
+  schedule_of([(from, from + Hours { from, until }.length(), headway)], shift).trips()
 }
 
 test "no bus leaves as the hours end" {
@@ -17,4 +19,19 @@ test "a shift drops a last trip that no longer fits in the hours" {
 test "hours may run past midnight, or all day" {
   expect trips(23 * hour, 1 * hour, 600, 0) == 12
   expect trips(4 * hour, 4 * hour, 600, 0) == 144
+}
+
+test "each period starts afresh with the same shift, and trips are numbered through them all" {
+  schedule = schedule_of([(100, 700, 300), (day, day + 100, 45)], 10)
+  departures = List.filled_by(5, number => schedule.trip(number).map(it => schedule.departure(it)))
+  expect departures == [110, 410, day + 10, day + 55, none] and schedule.trips() == 4
+}
+
+test "a schedule that was saved before there were periods has one, with the same trips" (
+  saved: ScheduleV1,
+) {
+  schedule = Schedule.upgrade(saved)
+  [period] = schedule.periods[..] else panic("it has one period")
+  expect (period.start, period.end % day) == (saved.hours.from, saved.hours.until)
+  expect (period.headway, schedule.shift) == (saved.headway, saved.shift)
 }

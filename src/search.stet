@@ -4,6 +4,7 @@ part proofs/search
 
 import ./corridor { Name, Stop, Timing }
 import ./pattern { day, Collision, Headway, Pattern }
+import ./period { Period }
 import ./route { Call }
 import ./schedule { Hours, Schedule, SecondOfDay }
 import ./second_set { SecondSet }
@@ -11,6 +12,21 @@ import ./series { Series }
 import ./traffic { Booking, Traffic }
 
 const max_headway_change = 600
+
+pub fn one_period(hours: Hours, headway: Headway, shift: SecondOfDay) -> Schedule {
+  Schedule {
+    periods: [Period { start: hours.from, end: hours.from + hours.length(), headway }],
+    shift,
+  }
+}
+
+spec fn hours_of(schedule: Schedule) -> Hours {
+  Hours { from: schedule.periods[0].start, until: schedule.periods[0].end % day }
+}
+
+spec fn has_hours(schedule: Schedule, hours: Hours) -> Bool {
+  schedule.periods.size == 1 and hours_of(schedule) == hours
+}
 
 pub data Fit { schedule: Schedule, calls: List<Call> }
 
@@ -61,8 +77,8 @@ fn BayChoice.new(name: Name, stop: Stop, hours: Hours, traffic: Traffic) -> BayC
   bookings = traffic.at(stop.station, name)
   bay = BayChoice { name, blocked: blocked_departures(hours, stop.timing, bookings) }
   prove every schedule: Schedule {
-    if schedule.hours == hours {
-      bay.admits(schedule.headway, schedule.shift)
+    if has_hours(schedule, hours) {
+      bay.admits(schedule.periods[0].headway, schedule.shift)
         == traffic.is_free(stop.station, name, schedule.pattern(stop.timing))
     }
   } by {
@@ -84,33 +100,37 @@ fn blocked_departures(hours: Hours, timing: Timing, bookings: [Booking]) -> Seco
       blocked.holds(departure) == is_blocked(departure, hours, timing, bookings[..at])
     }
 
-    // A booked bus blocks this many departures in a row. With the first of them, our bus would
-    // still be in the bay for one second after that one arrives.
-    series = booking.pattern.series()
-    width = timing.dwell + series.dwell - 1
-    first = series.first_arrival - timing.dwell + 1 - timing.arrives_after - hours.from
-
-    spec earlier = blocked
-    for trip in 0..series.trips {
-      invariant every departure: Int {
-        blocked.holds(departure)
-          == (earlier.holds(departure)
-            or 0 <= departure < hours.length() and any done in 0..trip {
-              meets(hours.from + departure + timing.arrives_after, timing.dwell, series, done)
-            })
-      }
-
-      from = (first + trip * series.headway).floor_mod(day)
-      blocked.add_range(from, min(from + width, hours.length()))
-      blocked.add_range(0, min(from + width - day, hours.length()))  // the part that wraps around
+    for period in 0..booking.pattern.schedule.periods.size {
+      block_departures(edit blocked, hours, timing, booking.pattern.series(period))
     }
   }
 
   blocked
 }
 
+fn block_departures(edit blocked: SecondSet, hours: Hours, timing: Timing, series: Series) {
+  // A booked bus blocks this many departures in a row. With the first of them, our bus would
+  // still be in the bay for one second after that one arrives.
+  width = timing.dwell + series.dwell - 1
+  first = series.first_arrival - timing.dwell + 1 - timing.arrives_after - hours.from
+
+  for trip in 0..series.trips {
+    invariant every departure: Int {
+      blocked.holds(departure)
+        == ((old blocked).holds(departure)
+          or 0 <= departure < hours.length() and any done in 0..trip {
+            meets(hours.from + departure + timing.arrives_after, timing.dwell, series, done)
+          })
+    }
+
+    from = (first + trip * series.headway).floor_mod(day)
+    blocked.add_range(from, min(from + width, hours.length()))
+    blocked.add_range(0, min(from + width - day, hours.length()))  // the part that wraps around
+  }
+}
+
 pub spec fn Search.allows(self, schedule: Schedule) -> Bool {
-  schedule.hours == @hours
+  has_hours(schedule, @hours)
     and schedule.shift <= @max_shift
     and @traffic.has_room(@asked_stops, schedule)
 }
@@ -123,7 +143,7 @@ pub spec fn Search.is_best(self, fit: Fit) -> Bool {
       @traffic.is_first_choice(call, @asked_stops[i], fit.schedule)
     }
     and every other: Schedule {
-      if @allows(other) and other.headway == fit.schedule.headway {
+      if @allows(other) and other.periods[0].headway == fit.schedule.periods[0].headway {
         fit.schedule.shift <= other.shift
       }
     }
@@ -132,14 +152,16 @@ pub spec fn Search.is_best(self, fit: Fit) -> Bool {
 // Returns the smallest shift that fits, with the first bay at each stop that's free all day.
 pub fn Search.fit(self, headway: Headway) -> Fit? {
   claim never panics
-  claim if result is some(fit) { fit.schedule.headway == headway and @is_best(fit) }
+  claim if result is some(fit) { fit.schedule.periods[0].headway == headway and @is_best(fit) }
   claim if result is none {
-    every schedule: Schedule { schedule.headway != headway or not @allows(schedule) }
+    every schedule: Schedule {
+      schedule.periods[0].headway != headway or not @allows(schedule)
+    }
   }
 
   // The sets of seconds say all that the booked routes do, so the rest only reasons about them.
   prove every schedule: Schedule {
-    if schedule.hours == @hours {
+    if has_hours(schedule, @hours) {
       @traffic.has_room(@asked_stops, schedule) == @admits(schedule)
     }
   }
@@ -162,7 +184,7 @@ pub fn Search.fit(self, headway: Headway) -> Fit? {
   longest_stop = @stops.max_by(stop => stop.timing.dwell) else panic("a route has stops")
   for shift in 0..shift_count {
     if not shifts.has(shift) { continue }
-    schedule = Schedule { hours: @hours, headway, shift }
+    schedule = one_period(@hours, headway, shift)
     if schedule.pattern(longest_stop.timing).first_collision_with_itself() is none {
       prove @admits(schedule)
       calls = @stops.map(stop => stop.call(schedule))
@@ -193,16 +215,20 @@ pub spec fn is_nearer(headway: Headway, other: Headway, asked: Headway) -> Bool 
 // minutes away. On a tie it takes the longer, which needs no more buses.
 pub fn Search.nearby_fit(self, headway: Headway) -> Fit? {
   claim never panics
-  claim if result is some(fit) { is_nearby(fit.schedule.headway, headway) and @is_best(fit) }
+  claim if result is some(fit) {
+    is_nearby(fit.schedule.periods[0].headway, headway) and @is_best(fit)
+  }
+
   claim every other: Schedule {
-    if @allows(other) and is_nearby(other.headway, headway) {
-      result is some(fit) and not is_nearer(other.headway, fit.schedule.headway, headway)
+    if @allows(other) and is_nearby(other.periods[0].headway, headway) {
+      result is some(fit)
+        and not is_nearer(other.periods[0].headway, fit.schedule.periods[0].headway, headway)
     }
   }
 
   for distance in 1..min(headway / 2, max_headway_change) + 1 {
     invariant every other: Schedule {
-      if 0 < (other.headway - headway).abs() < distance { not @allows(other) }
+      if 0 < (other.periods[0].headway - headway).abs() < distance { not @allows(other) }
     }
 
     if Headway.of(headway + distance) is some(longer) and @fit(longer) is some(fit) { return fit }
@@ -249,8 +275,8 @@ fn Search.free_shifts(self, bay: BayChoice, headway: Headway, shifts: SecondSet)
 }
 
 fn StopChoices.call(self, schedule: Schedule) -> Call {
-  proved require @admits(schedule.headway, schedule.shift)
-  proved require every bay in @bays { bay.is_within(schedule.hours) }
+  proved require @admits(schedule.periods[0].headway, schedule.shift)
+  proved require every bay in @bays { bay.is_within(hours_of(schedule)) }
   claim never panics
   claim @is_first_choice(result, schedule)
 
@@ -261,7 +287,11 @@ fn StopChoices.call(self, schedule: Schedule) -> Call {
 }
 
 fn BayChoice.is_free(self, schedule: Schedule) -> Bool {
-  claim if @is_within(schedule.hours) { result == @admits(schedule.headway, schedule.shift) }
+  claim if @is_within(hours_of(schedule)) {
+    result == @admits(schedule.periods[0].headway, schedule.shift)
+  }
 
-  every trip in 0..schedule.trips() { not @blocked.has(schedule.shift + trip * schedule.headway) }
+  every trip in 0..schedule.trips() {
+    not @blocked.has(schedule.shift + trip * schedule.periods[0].headway)
+  }
 }

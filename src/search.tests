@@ -50,7 +50,7 @@ fn stops_of(model: Model, request: ModelRequest) -> List<Stop> {
   corridor_of(model.stations).stops(request.stops.map(i => Name(model.stations[i].name)))
 }
 
-fn hours_of(request: ModelRequest) -> Hours {
+fn request_hours(request: ModelRequest) -> Hours {
   Hours { from: request.from, until: request.until % day }
 }
 
@@ -62,7 +62,7 @@ test "the search books what a plain model books, and finds the same first collis
   var model = Model { stations: draw_stations(edit rng, is_busy) }
   for i in 0..8 {
     request = draw_request(edit rng, is_busy)
-    search = Search(stops_of(model, request), hours_of(request), request.max_shift, traffic)
+    search = Search(stops_of(model, request), request_hours(request), request.max_shift, traffic)
     found = search.fit(request.headway)
     expected = model.fit(request)
     expect found.map(it => ModelFit {
@@ -70,7 +70,7 @@ test "the search books what a plain model books, and finds the same first collis
       bays: it.calls.map(call => Text(call.bay)),
     }) == expected
 
-    unshifted = Schedule { hours: hours_of(request), headway: request.headway, shift: 0 }
+    unshifted = one_period(request_hours(request), request.headway, 0)
     obstacle = first_obstacle("r{i}", stops_of(model, request), unshifted, traffic)
     expect obstacle?.collision.second == model.first_unavoidable_second(request)
 
@@ -92,12 +92,12 @@ test "the nearby headway is the one that a plain model finds" (seed: u64) {
   var model = Model { stations: draw_stations(edit rng, true) }
   for i in 0..6 {
     request = ModelRequest { ..draw_request(edit rng, true), max_shift: rng.below(8) }
-    search = Search(stops_of(model, request), hours_of(request), request.max_shift, traffic)
+    search = Search(stops_of(model, request), request_hours(request), request.max_shift, traffic)
     found = search.nearby_fit(request.headway)
-    expect found.map(it => Int(it.schedule.headway)) == model.nearby_headway(request)
+    expect found.map(it => Int(it.schedule.periods[0].headway)) == model.nearby_headway(request)
 
     fit = found else continue
-    offered = ModelRequest { ..request, headway: fit.schedule.headway }
+    offered = ModelRequest { ..request, headway: fit.schedule.periods[0].headway }
     traffic.add("r{i}", Route {
       planner: "",
       corridor: "c",

@@ -3,7 +3,9 @@ import json { Json }
 import ./pattern { day }
 import ./planning { Refusal }
 import ./route { Bus, Call, Route }
-import ./schedule { Schedule }
+import ./schedule { Schedule, TripId }
+
+const first_trip = TripId { period: 0, index: 0 }
 
 // The second that a client would take this time to mean.
 pub spec fn second_of(time: [u8]) -> Int? {
@@ -43,7 +45,7 @@ pub data TimetableStop { station: Text, bay: Text, first: Stay, last: Stay }
 pub data Stay { arrives: Text, departs: Text }
 
 // Whether these times span just the seconds in which the clash check has that trip in the bay.
-pub spec fn spans(arrives: Text, departs: Text, route: Route, call: Call, trip: Int) -> Bool {
+pub spec fn spans(arrives: Text, departs: Text, route: Route, call: Call, trip: TripId) -> Bool {
   second_of(arrives) is some(from)
     and second_of(departs) is some(until)
     and from < until
@@ -55,19 +57,20 @@ pub spec fn spans(arrives: Text, departs: Text, route: Route, call: Call, trip: 
 pub spec fn Timetable.shows(self, name: Str, route: Route) -> Bool {
   @name == name
     and @corridor == route.corridor
-    and second_of(@from) == route.schedule.hours.from
-    and second_of(@until) == route.schedule.hours.until
-    and @headway_seconds == route.schedule.headway
+    and second_of(@from) == route.schedule.periods[0].start
+    and second_of(@until) == route.schedule.periods[route.schedule.periods.size - 1].end % day
+    and @headway_seconds == route.schedule.periods[0].headway
     and @shift_seconds == route.schedule.shift
-    and every trip: Int { route.schedule.runs(trip) == (0 <= trip < @trip_count) }
+    and @trip_count == route.schedule.trips()
     and @stops.size == route.calls.size
-    and every i, stop in @stops { stop.shows(route, route.calls[i], @trip_count - 1) }
+    and every i, stop in @stops { stop.shows(route, route.calls[i]) }
 }
 
-pub spec fn TimetableStop.shows(self, route: Route, call: Call, last_trip: Int) -> Bool {
+pub spec fn TimetableStop.shows(self, route: Route, call: Call) -> Bool {
+  last_trip = route.schedule.last_trip_of(route.schedule.periods.size - 1)
   @station == call.station
     and @bay == call.bay
-    and spans(@first.arrives, @first.departs, route, call, 0)
+    and spans(@first.arrives, @first.departs, route, call, first_trip)
     and spans(@last.arrives, @last.departs, route, call, last_trip)
 }
 
@@ -75,19 +78,20 @@ pub fn Timetable.new(name: Str, route: Route) -> Timetable {
   claim result.shows(name, route)
 
   schedule = route.schedule
+  last = schedule.periods.size - 1
   Timetable {
     name,
     corridor: route.corridor,
-    from: clock_time(schedule.hours.from),
-    until: clock_time(schedule.hours.until),
-    headway_seconds: schedule.headway,
+    from: clock_time(schedule.periods[0].start),
+    until: clock_time(schedule.periods[last].end % day),
+    headway_seconds: schedule.periods[0].headway,
     shift_seconds: schedule.shift,
     trip_count: schedule.trips(),
     stops: route.calls.map(call => TimetableStop {
       station: call.station,
       bay: call.bay,
-      first: stay(route, call, 0),
-      last: stay(route, call, schedule.trips() - 1),
+      first: stay(route, call, first_trip),
+      last: stay(route, call, schedule.last_trip_of(last)),
     }),
   }
 }
@@ -96,25 +100,31 @@ pub fn Timetable.new(name: Str, route: Route) -> Timetable {
 pub data Trip is Json { number: Int, stops: List<TripStop> }
 pub data TripStop { station: Text, bay: Text, arrives: Text, departs: Text }
 
-pub fn Trip.new(route: Route, number: Int) -> Trip {
-  proved require route.schedule.runs(number)
-  claim result.number == number and result.stops.size == route.calls.size
-  claim every i, stop in result.stops {
-    stop.station == route.calls[i].station
-      and stop.bay == route.calls[i].bay
-      and spans(stop.arrives, stop.departs, route, route.calls[i], number)
+// Returns none after the day's last trip.
+pub fn Trip.of(route: Route, number: Size) -> Trip? {
+  claim (result is none) == (route.schedule.trip(number) is none)
+  claim if result is some(shown) and route.schedule.trip(number) is some(trip) {
+    shown.number == number
+      and shown.stops.size == route.calls.size
+      and every i, stop in shown.stops {
+        stop.station == route.calls[i].station
+          and stop.bay == route.calls[i].bay
+          and spans(stop.arrives, stop.departs, route, route.calls[i], trip)
+      }
   }
 
+  trip = try route.schedule.trip(number)
   stops = route.calls.map(call => {
-    Stay { arrives, departs } = stay(route, call, number)
+    Stay { arrives, departs } = stay(route, call, trip)
     TripStop { station: call.station, bay: call.bay, arrives, departs }
   })
 
   Trip { number, stops }
 }
 
-fn stay(route: Route, call: Call, trip: Int) -> Stay {
-  claim if route.schedule.runs(trip) { spans(result.arrives, result.departs, route, call, trip) }
+fn stay(route: Route, call: Call, trip: TripId) -> Stay {
+  proved require route.schedule.runs(trip)
+  claim spans(result.arrives, result.departs, route, call, trip)
 
   arrival = route.schedule.departure(trip) + call.timing.arrives_after
   Stay { arrives: clock_time(arrival), departs: clock_time(arrival + call.timing.dwell) }
@@ -142,9 +152,8 @@ pub data FirstCollision {
 }
 
 // Whether this is when that bus leaves its first stop.
-pub spec fn is_departure(time: Text, schedule: Schedule, service_day: Int, trip: Int) -> Bool {
-  second_of(time)
-    == service_day * day + schedule.hours.from + schedule.shift + trip * schedule.headway
+pub spec fn is_departure(time: Text, schedule: Schedule, service_day: Int, trip: TripId) -> Bool {
+  second_of(time) is some(second) and schedule.leaves(trip, second - service_day * day)
 }
 
 pub spec fn FirstCollision.shows(self, refusal: Refusal) -> Bool {
