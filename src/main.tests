@@ -121,7 +121,8 @@ test "a planner gets a timetable, which survives a crash" {
     expect reply.status() == 201
     expect reply.body
       == `{"name":"b1","corridor":"caracas","from":"05:00:00","until":"23:00:00",`
-        + `"headway_seconds":300,"shift_seconds":0,"trip_count":216,"stops":[`
+        + `"headway_seconds":300,"shift_seconds":0,"trip_count":216,"periods":[`
+        + `{"from":"05:00:00","until":"23:00:00","headway_seconds":300,"trip_count":216}],"stops":[`
         + `{"station":"heroes","bay":"1","first":{"arrives":"04:59:30","departs":"05:00:00"},`
         + `"last":{"arrives":"22:54:30","departs":"22:55:00"}},`
         + `{"station":"marly","bay":"1","first":{"arrives":"05:05:20","departs":"05:05:40"},`

@@ -1,11 +1,10 @@
 // How routes and refusals are shown to clients.
 import json { Json }
 import ./pattern { day }
+import ./period { Period }
 import ./planning { Refusal }
 import ./route { Bus, Call, Route }
 import ./schedule { Schedule, TripId }
-
-const first_trip = TripId { period: 0, index: 0 }
 
 // The second that a client would take this time to mean.
 pub spec fn second_of(time: [u8]) -> Int? {
@@ -28,18 +27,25 @@ pub fn clock_time(second: Int) -> Text {
   if days == 0 { time } else if days > 0 { "{time}+{days}" } else { "{time}{days}" }
 }
 
-pub data Timetable is Json {
+// `headway_seconds` is null if there are several periods.
+pub data Timetable {
   name: Text,
   corridor: Text,
   from: Text,
   until: Text,
-  headway_seconds: Int,
+  headway_seconds: Int?,
   shift_seconds: Int,
   trip_count: Int,
+  periods: List<TimetablePeriod>,
   stops: List<TimetableStop>,
 }
 
-// When the day's first and last buses are in the bay. The others come between, a headway apart.
+pub Timetable is Json { writes_null = true }
+
+// Its times don't say which day they're on, so that they can be sent back in a request.
+pub data TimetablePeriod { from: Text, until: Text, headway_seconds: Int, trip_count: Int }
+
+// When the day's first and last buses are in the bay.
 pub data TimetableStop { station: Text, bay: Text, first: Stay, last: Stay }
 
 pub data Stay { arrives: Text, departs: Text }
@@ -55,22 +61,38 @@ pub spec fn spans(arrives: Text, departs: Text, route: Route, call: Call, trip: 
 }
 
 pub spec fn Timetable.shows(self, name: Str, route: Route) -> Bool {
+  Schedule { periods, shift } = route.schedule
+  last = periods.size - 1
   @name == name
     and @corridor == route.corridor
-    and second_of(@from) == route.schedule.periods[0].start
-    and second_of(@until) == route.schedule.periods[route.schedule.periods.size - 1].end % day
-    and @headway_seconds == route.schedule.periods[0].headway
-    and @shift_seconds == route.schedule.shift
-    and @trip_count == route.schedule.trips()
+    and @periods.size == periods.size
+    and every i, period in @periods { period.shows(periods[i], shift) }
+    and @from == @periods[0].from
+    and @until == @periods[last].until
+    and (if last == 0 { @headway_seconds == periods[0].headway } else { @headway_seconds is none })
+    and @shift_seconds == shift
+    and @trip_count == @periods.sum(period => period.trip_count)
     and @stops.size == route.calls.size
-    and every i, stop in @stops { stop.shows(route, route.calls[i]) }
+    and every i, stop in @stops {
+      stop.shows(route, route.calls[i], TripId {
+        period: last,
+        index: @periods[last].trip_count - 1,
+      })
+    }
 }
 
-pub spec fn TimetableStop.shows(self, route: Route, call: Call) -> Bool {
-  last_trip = route.schedule.last_trip_of(route.schedule.periods.size - 1)
+pub spec fn TimetablePeriod.shows(self, period: Period, shift: Int) -> Bool {
+  second_of(@from) == period.start % day
+    and second_of(@until) == period.end % day
+    and @headway_seconds == period.headway
+    and 1 <= @trip_count <= day
+    and every index: Int { period.runs(shift, index) == (0 <= index < @trip_count) }
+}
+
+pub spec fn TimetableStop.shows(self, route: Route, call: Call, last_trip: TripId) -> Bool {
   @station == call.station
     and @bay == call.bay
-    and spans(@first.arrives, @first.departs, route, call, first_trip)
+    and spans(@first.arrives, @first.departs, route, call, TripId { period: 0, index: 0 })
     and spans(@last.arrives, @last.departs, route, call, last_trip)
 }
 
@@ -78,21 +100,35 @@ pub fn Timetable.new(name: Str, route: Route) -> Timetable {
   claim result.shows(name, route)
 
   schedule = route.schedule
-  last = schedule.periods.size - 1
+  periods = schedule.periods.map(period => TimetablePeriod(period, schedule.shift))
+  last = periods.size - 1
   Timetable {
     name,
     corridor: route.corridor,
-    from: clock_time(schedule.periods[0].start),
-    until: clock_time(schedule.periods[last].end % day),
-    headway_seconds: schedule.periods[0].headway,
+    from: periods[0].from,
+    until: periods[last].until,
+    headway_seconds: if last == 0 { periods[0].headway_seconds } else { none },
     shift_seconds: schedule.shift,
     trip_count: schedule.trips(),
+    periods,
     stops: route.calls.map(call => TimetableStop {
       station: call.station,
       bay: call.bay,
-      first: stay(route, call, first_trip),
+      first: stay(route, call, TripId { period: 0, index: 0 }),
       last: stay(route, call, schedule.last_trip_of(last)),
     }),
+  }
+}
+
+fn TimetablePeriod.new(period: Period, shift: Int) -> TimetablePeriod {
+  require 0 <= shift < period.length()
+  claim result.shows(period, shift)
+
+  TimetablePeriod {
+    from: clock_time(period.start % day),
+    until: clock_time(period.end % day),
+    headway_seconds: period.headway,
+    trip_count: period.trips(shift),
   }
 }
 
