@@ -21,12 +21,6 @@ pub fn visits_of(stations: [ModelStation], request: ModelRequest) -> List<Visit>
   })
 }
 
-pub fn departures_of(request: ModelRequest, shift: Int) -> List<Int> {
-  var departures = List<Int>()
-  for second in request.from + shift..request.until by request.headway { departures.push(second) }
-  departures
-}
-
 // A bus of the route with this number, which left its first stop `underway` seconds ago.
 pub data Occupant { route: Int, underway: Int }
 
@@ -36,7 +30,7 @@ pub data Chart { rows: Map<(Text, Text), List<Occupant?>> = Map() }
 pub fn Chart.book(edit self, route: Int, visits: [Visit], request: ModelRequest, fit: ModelFit) {
   for i, visit in visits {
     edit row = @rows.get_or_insert_by((visit.station, fit.bays[i]), () => List.filled(day, none))
-    for departure in departures_of(request, fit.shift) {
+    for departure in request.departures(fit.shift) {
       for underway in visit.arrives..visit.leaves {
         edit place = row[(departure + underway).floor_mod(day)]
         expect place is none
@@ -61,9 +55,11 @@ pub fn Chart.occupant(self, station: Str, bay: Str, second: Int) -> Occupant? {
 // The first second in which one of the request's buses finds a booked bus in this bay.
 fn Chart.first_taken(self, visit: Visit, bay: Str, request: ModelRequest, shift: Int) -> Int? {
   row = try @rows.get((visit.station, bay))
-  for departure in request.from + shift..request.until by request.headway {
-    for second in departure + visit.arrives..departure + visit.leaves {
-      if row[(second + day) % day] is not none { return second }
+  for period in request.periods {
+    for departure in period.from + shift..period.until by period.headway {
+      for second in departure + visit.arrives..departure + visit.leaves {
+        if row[(second + day) % day] is not none { return second }
+      }
     }
   }
 
@@ -73,7 +69,7 @@ fn Chart.first_taken(self, visit: Visit, bay: Str, request: ModelRequest, shift:
 // The first second in which one of them finds the one before it there. For the day's first bus,
 // that's yesterday's last.
 fn first_queued(visit: Visit, request: ModelRequest, shift: Int) -> Int? {
-  departures = departures_of(request, shift)
+  departures = request.departures(shift)
   var previous = departures[departures.size - 1] - day
   for departure in departures {
     if departure + visit.arrives < previous + visit.leaves { return departure + visit.arrives }
@@ -84,8 +80,8 @@ fn first_queued(visit: Visit, request: ModelRequest, shift: Int) -> Int? {
 }
 
 pub fn Chart.fit(self, visits: [Visit], request: ModelRequest) -> ModelFit? {
-  for shift in 0..request.headway {
-    if shift > request.max_shift or request.from + shift >= request.until { break }
+  for shift in 0..day {
+    if not request.allows(shift) { break }
     var bays = List<Text>()
     for visit in visits {
       bays.push(

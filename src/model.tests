@@ -1,10 +1,28 @@
 // A slow, plain model of the spec, which lists every bus and calls none of the real code. It tries
 // each shift and bay in turn.
+import random
 
 pub data ModelStation { name: Text, bays: List<Text>, run: Int, dwell: Int }
 
-// `stops` has the positions of the stations, and `until` is after `from`, even past midnight.
-pub data ModelRequest { stops: List<Int>, from: Int, until: Int, headway: Int, max_shift: Int }
+// Both times count from the first period's midnight, so `until` is after `from`.
+pub data ModelPeriod { from: Int, until: Int, headway: Int }
+
+// `stops` has the positions of the stations.
+pub data ModelRequest { stops: List<Int>, periods: List<ModelPeriod>, max_shift: Int }
+
+pub fn ModelRequest.allows(self, shift: Int) -> Bool {
+  shift <= @max_shift and @periods.all(it => shift < it.headway and it.from + shift < it.until)
+}
+
+pub fn ModelPeriod.departures(self, shift: Int) -> List<Int> {
+  var departures = List<Int>()
+  for second in @from + shift..@until by @headway { departures.push(second) }
+  departures
+}
+
+pub fn ModelRequest.departures(self, shift: Int) -> List<Int> {
+  @periods.flat_map(period => period.departures(shift))
+}
 
 pub data ModelFit { shift: Int, bays: List<Text> }
 
@@ -23,7 +41,7 @@ pub fn Model.stays(
   route: Str = "",
 ) -> List<Stay> {
   var stays = List<Stay>()
-  for departure in request.from + shift..request.until by request.headway {
+  for departure in request.departures(shift) {
     var leaves = departure
     for passed in request.stops[0] + 1..stop + 1 {
       leaves += @stations[passed].run
@@ -58,8 +76,8 @@ pub fn Model.first_shared_second(self, stays: [Stay]) -> Int? {
 }
 
 pub fn Model.fit(self, request: ModelRequest) -> ModelFit? {
-  for shift in 0..request.headway {
-    if shift > request.max_shift or request.from + shift >= request.until { break }
+  for shift in 0..86_400 {
+    if not request.allows(shift) { break }
     var bays = List<Text>()
     for stop in request.stops {
       bays.push(
@@ -92,17 +110,48 @@ pub fn Model.first_unavoidable_second(self, request: ModelRequest) -> Int? {
     .min()
 }
 
-pub fn Model.nearby_headway(self, request: ModelRequest) -> Int? {
-  nearby_headways(request.headway)
-    .first_where(headway => @fit(ModelRequest { ..request, headway }) is not none)
+pub fn Model.nearby(self, request: ModelRequest) -> ModelRequest? {
+  nearby_requests(request).first_where(changed => @fit(changed) is not none)
 }
 
-// The headways that may be offered in place of this one, with the best first.
-pub fn nearby_headways(asked: Int) -> List<Int> {
-  List
-    .filled_by(1_201, i => asked - 600 + i)
-    .filter(
-      headway => headway != asked and headway <= 86_400 and 2 * (headway - asked).abs() <= asked
-    )
-    .sorted_by(headway => ((headway - asked).abs(), -headway))
+// The requests that may be offered in place of this one, with the best first.
+pub fn nearby_requests(asked: ModelRequest) -> List<ModelRequest> {
+  var changes = List<(Int, Int)>()
+  for at, period in asked.periods {
+    for seconds in -600..=600 {
+      if seconds != 0
+          and period.headway + seconds <= 86_400
+          and 2 * seconds.abs() <= period.headway {
+        changes.push((at, seconds))
+      }
+    }
+  }
+
+  changes.sorted_by(((at, seconds)) => (seconds.abs(), -seconds, at)).map(((at, seconds)) => {
+    var changed = copy asked
+    changed.periods[at].headway += seconds
+    changed
+  })
+}
+
+// Cuts a request's one period into as many as `count`, some of them after a break. All but the
+// first get a headway from `draw_headway`.
+pub fn in_periods(
+  request: ModelRequest,
+  count: Int,
+  edit rng: random.Rng,
+  draw_headway: fn(edit random.Rng) -> Int,
+) -> ModelRequest {
+  var periods = copy request.periods
+  for _ in 1..count {
+    at = rng.below(periods.size)
+    ModelPeriod { from, until, .. } = periods[at]
+    if until - from < 2 { continue }
+    cut = from + 1 + rng.below(until - from - 1)
+    resumes = if rng.below(3) == 0 { cut + rng.below(until - cut) } else { cut }
+    periods[at].until = cut
+    periods.insert(at + 1, ModelPeriod { from: resumes, until, headway: draw_headway(edit rng) })
+  }
+
+  ModelRequest { ..request, periods }
 }

@@ -1,6 +1,7 @@
 // How one route uses one bay, and when two such patterns collide. Times are in seconds from the
 // midnight that begins a service day, so those of a trip that runs past midnight are over `day`.
-import ./corridor { Timing }
+import ./corridor { DwellSeconds, Timing }
+import ./period { Periods }
 import ./schedule { Schedule, TripId }
 import ./series { Series }
 
@@ -105,6 +106,34 @@ pub fn Pattern.first_collision_with_itself(self) -> Collision? {
   }
 
   none
+}
+
+// Returns the smallest shift that keeps these periods' own buses apart, at a stop of this length.
+// A shift moves them all alike, so it only helps by costing a period its last trip.
+pub fn least_shift(periods: Periods, dwell: DwellSeconds) -> Int {
+  claim result >= 0
+  claim every pattern: Pattern {
+    if pattern.schedule.periods == periods and pattern.timing.dwell == dwell {
+      pattern.avoids_itself() == (pattern.schedule.shift >= result)
+    }
+  }
+
+  var least = 0
+  for at, period in periods {
+    next_start = if at + 1 < periods.size { periods[at + 1].start } else { periods[0].start + day }
+    least = max(
+      least,
+      period.length()
+        - most_trips(period.headway, dwell, next_start - period.start) * period.headway,
+    )
+  }
+
+  least
+}
+
+// How many buses can use a bay one after another, and all have left it within `room` seconds.
+fn most_trips(headway: Headway, dwell: DwellSeconds, room: Int) -> Int {
+  if room < dwell { 0 } else if headway < dwell { 1 } else { (room - dwell) / headway + 1 }
 }
 
 pub spec fn Collision.has_two_buses(self) -> Bool { @other_day != 0 or @other_trip != @trip }

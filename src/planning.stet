@@ -8,9 +8,10 @@ import server/store
 import ./corridor { Corridor, Name, Stop }
 import ./obstacle { first_obstacle, Obstacle }
 import ./pattern { day, Headway }
+import ./period { Change, Period, Periods }
 import ./route { Bus, Call, Route }
 import ./schedule { Hours, Schedule, SecondOfDay }
-import ./search { is_nearby, is_nearer, one_period, Fit, Search }
+import ./search { Fit, Search }
 import ./state { State }
 import ./traffic { fits_among, Traffic }
 
@@ -43,8 +44,13 @@ pub data RouteRequest is Json {
   max_shift_seconds: SecondOfDay = day - 1,
 }
 
-fn RouteRequest.hours(self) -> Hours {
-  Hours { from: @from.ms_since_midnight() / 1_000, until: @until.clock.ms_since_midnight() / 1_000 }
+fn RouteRequest.periods(self) -> Periods {
+  hours = Hours {
+    from: @from.ms_since_midnight() / 1_000,
+    until: @until.clock.ms_since_midnight() / 1_000,
+  }
+
+  [Period { start: hours.from, end: hours.from + hours.length(), headway: @headway_seconds }]
 }
 
 fn RouteRequest.route(self, planner: Str, fit: Fit) -> Route {
@@ -54,31 +60,20 @@ fn RouteRequest.route(self, planner: Str, fit: Fit) -> Route {
   Route { planner, corridor: @corridor, schedule: fit.schedule, calls: fit.calls }
 }
 
-spec fn seconds_since_midnight(clock: ClockTime) -> Int {
-  clock.hour * 3_600 + clock.minute * 60 + clock.second
-}
-
-spec fn RouteRequest.allows(self, schedule: Schedule) -> Bool {
-  schedule.periods.size == 1
-    and schedule.periods[0].start == seconds_since_midnight(@from)
-    and schedule.periods[0].end % day == seconds_since_midnight(@until.clock)
-    and schedule.shift <= @max_shift_seconds
-}
-
 // Whether the route has all that was asked for.
 pub spec fn RouteRequest.is_met_by(self, route: Route) -> Bool {
   route.corridor == @corridor
     and route.stations() == @stops
-    and @allows(route.schedule)
-    and route.schedule.periods[0].headway == @headway_seconds
+    and route.schedule.periods == @periods()
+    and route.schedule.shift <= @max_shift_seconds
 }
 
-// Whether the route has the request's stops and hours, and the manager's bays and times. It may
-// have any headway.
+// Whether the route has the request's stops, a shift that it allows, and the manager's bays and
+// times. It may have any periods.
 pub spec fn RouteRequest.describes(self, route: Route, state: State) -> Bool {
   route.corridor == @corridor
     and route.stations() == @stops
-    and @allows(route.schedule)
+    and route.schedule.shift <= @max_shift_seconds
     and state.corridors.row(@corridor) is some(corridor)
     and route.keeps_to(corridor)
 }
@@ -91,8 +86,10 @@ pub spec fn RouteRequest.could_book(self, route: Route, state: State) -> Bool {
 pub type Outcome = fits(Route) | no_room(Refusal)
 
 // `schedule` is what was asked for, with no shift, and `obstacle` is its first collision.
-// `nearby` is the route at another headway, if one fits.
-pub data Refusal { schedule: Schedule, obstacle: Obstacle, nearby: Route? }
+pub data Refusal { schedule: Schedule, obstacle: Obstacle, nearby: Offer? }
+
+// The route as it would fit with another headway in one of its periods.
+pub data Offer { change: Change, route: Route }
 
 // Whether the route has the schedule that was refused, and uses the collision's bay.
 pub spec fn Refusal.is_about(self, route: Route) -> Bool {
@@ -141,7 +138,7 @@ pub fn plan(state: State, planner: Str, asked: RouteRequest) -> Outcome {
   // I get the route that I asked for, and it meets no other bus.
   claim if succeeds and result is :fits(route) {
     asked.could_book(route, state)
-      and route.schedule.periods[0].headway == asked.headway_seconds
+      and route.schedule.periods == asked.periods()
       and route.planner == planner
   }
 
@@ -149,15 +146,14 @@ pub fn plan(state: State, planner: Str, asked: RouteRequest) -> Outcome {
   claim every possible: Route {
     if succeeds
         and asked.could_book(possible, state)
-        and possible.schedule.periods[0].headway == asked.headway_seconds {
+        and possible.schedule.periods == asked.periods() {
       result is :fits(route) and route.schedule.shift <= possible.schedule.shift
     }
   }
 
   // The collision that I'm shown is the first one of my route with no shift.
   claim if succeeds and result is :no_room(refusal) {
-    asked.allows(refusal.schedule)
-      and refusal.schedule.periods[0].headway == asked.headway_seconds
+    refusal.schedule.periods == asked.periods()
       and refusal.schedule.shift == 0
       and state.corridors.row(asked.corridor) is some(it)
       and refusal.obstacle.is_first(
@@ -178,24 +174,23 @@ pub fn plan(state: State, planner: Str, asked: RouteRequest) -> Outcome {
     }
   }
 
-  // The frequency that I'm offered fits.
+  // The offer changes one period's headway to a nearby one, and it fits.
   claim if succeeds and result is :no_room(refusal) and refusal.nearby is some(offer) {
-    asked.could_book(offer, state)
-      and is_nearby(offer.schedule.periods[0].headway, asked.headway_seconds)
+    asked.could_book(offer.route, state)
+      and offer.change.gives(offer.route.schedule.periods, asked.periods())
+      and offer.change.is_nearby(asked.periods())
   }
 
-  // If any nearby frequency fits, I'm offered the nearest.
+  // If any such change fits, I'm offered the nearest.
   claim every possible: Route {
-    if succeeds
-        and result is :no_room(refusal)
-        and asked.could_book(possible, state)
-        and is_nearby(possible.schedule.periods[0].headway, asked.headway_seconds) {
-      refusal.nearby is some(offer)
-        and not is_nearer(
-          possible.schedule.periods[0].headway,
-          offer.schedule.periods[0].headway,
-          asked.headway_seconds,
-        )
+    every change: Change {
+      if succeeds
+          and result is :no_room(refusal)
+          and asked.could_book(possible, state)
+          and change.gives(possible.schedule.periods, asked.periods())
+          and change.is_nearby(asked.periods()) {
+        refusal.nearby is some(offer) and not change.is_nearer(offer.change, asked.periods())
+      }
     }
   }
 
@@ -206,23 +201,23 @@ pub fn plan(state: State, planner: Str, asked: RouteRequest) -> Outcome {
   }
 
   traffic = Traffic.of(state.routes)
-  search = Search(stops, asked.hours(), asked.max_shift_seconds, traffic)
+  search = Search(stops, asked.periods(), asked.max_shift_seconds, traffic)
   proof search_misses_nothing(asked, state, search)
-  if search.fit(asked.headway_seconds) is some(fit) {
+  if search.fit() is some(fit) {
     proof a_fit_stops_once(asked, state, search, fit)
     route = asked.route(planner, fit)
     proof a_fit_could_be_booked(asked, state, search, fit, route)
     return :fits(route)
   }
 
-  schedule = one_period(asked.hours(), asked.headway_seconds, 0)
+  schedule = Schedule { periods: asked.periods(), shift: 0 }
   obstacle = first_obstacle(asked.name, stops, schedule, traffic)
     else panic("a route that doesn't fit has a collision")
-  nearby = search.nearby_fit(asked.headway_seconds).map(fit => {
+  nearby = search.nearby_fit().map(((change, fit)) => {
     proof a_fit_stops_once(asked, state, search, fit)
     route = asked.route(planner, fit)
     proof a_fit_could_be_booked(asked, state, search, fit, route)
-    route
+    Offer { change, route }
   })
 
   refusal = Refusal { schedule, obstacle, nearby }

@@ -1,8 +1,8 @@
 // These tests plan whole days of frequent buses, on corridors that share bays, and compare the
 // replies with a chart of every second.
 import random
-import ./chart { departures_of, visits_of, Chart, Visit }
-import ./model { ModelFit, ModelRequest, ModelStation }
+import ./chart { visits_of, Chart, Visit }
+import ./model { ModelFit, ModelPeriod, ModelRequest, ModelStation }
 import ./samples
 import ./timetable { FirstCollision, NoRoom, Timetable }
 
@@ -21,6 +21,10 @@ fn draw_corridor(edit rng: random.Rng) -> List<ModelStation> {
   })
 }
 
+fn draw_headway(edit rng: random.Rng) -> Int {
+  [120, 180, 240, 300, 360, 420, 600, 1_500, 30 + rng.below(900)][rng.below(9)]
+}
+
 fn draw_request(edit rng: random.Rng) -> ModelRequest {
   var stops: List<Int> = [0, 1, 2, 3]
   for _ in 0..rng.below(3) { _ = stops.remove(rng.below(stops.size)) }
@@ -29,9 +33,7 @@ fn draw_request(edit rng: random.Rng) -> ModelRequest {
   from = from_hour * hour + [0, rng.below(hour)][rng.below(2)]
   ModelRequest {
     stops,
-    from,
-    until: from + length * hour,
-    headway: [120, 180, 240, 300, 360, 420, 600, 1_500, 30 + rng.below(900)][rng.below(9)],
+    periods: [ModelPeriod { from, until: from + length * hour, headway: draw_headway(edit rng) }],
     max_shift: [day - 1, day - 1, rng.below(200)][rng.below(3)],
   }
 }
@@ -46,10 +48,10 @@ fn route_request(
     name: "r{number}",
     corridor: "c{corridor}",
     stops: visits.map(visit => Name(visit.station)),
-    headway_seconds: request.headway,
-    from: time.TimeOfDay.from_ms_since_midnight(request.from * 1_000),
+    headway_seconds: request.periods[0].headway,
+    from: time.TimeOfDay.from_ms_since_midnight(request.periods[0].from * 1_000),
     until: TimeOrMidnight {
-      clock: time.TimeOfDay.from_ms_since_midnight(request.until % day * 1_000),
+      clock: time.TimeOfDay.from_ms_since_midnight(request.periods[0].until % day * 1_000),
     },
     max_shift_seconds: request.max_shift,
   }
@@ -63,9 +65,10 @@ fn seconds(text: Str) -> Int {
 }
 
 fn expect_timetable(shown: Timetable, visits: [Visit], request: ModelRequest, fit: ModelFit) {
-  departures = departures_of(request, fit.shift)
-  expect (seconds(shown.from), seconds(shown.until)) == (request.from, request.until % day)
-  expect (shown.headway_seconds, shown.shift_seconds) == (request.headway, fit.shift)
+  departures = request.departures(fit.shift)
+  expect (seconds(shown.from), seconds(shown.until))
+    == (request.periods[0].from, request.periods[0].until % day)
+  expect (shown.headway_seconds, shown.shift_seconds) == (request.periods[0].headway, fit.shift)
   expect shown.trip_count == departures.size
   expect shown.stops.map(stop => stop.bay) == fit.bays
   for i, stop in shown.stops {
@@ -93,7 +96,7 @@ fn expect_collision(
   expect booked.first_unavoidable(visit, request) == at
   expect visit.bays.has(shown.bay) and booked.first_shared(visit, shown.bay, request) == at
 
-  departures = departures_of(request, 0)
+  departures = request.departures(0)
   expect departures.has(trip) and visit.arrives <= at - trip < visit.leaves
   if shown.other_route == name {
     expect other_trip != trip and departures.any(it => (it - other_trip) % day == 0)
@@ -105,8 +108,7 @@ fn expect_collision(
 }
 
 fn expect_nearby(shown: Timetable?, booked: Chart, visits: [Visit], request: ModelRequest) {
-  for headway in model.nearby_headways(request.headway) {
-    changed = ModelRequest { ..request, headway }
+  for changed in model.nearby_requests(request) {
     fit = booked.fit(visits, changed) else continue
     return expect_timetable(shown else panic("a nearby headway fits"), visits, changed, fit)
   }

@@ -1,6 +1,8 @@
 import random
-import ./model { Model, ModelFit, ModelRequest, ModelStation }
+import ./model { Model, ModelFit, ModelPeriod, ModelRequest, ModelStation }
 import ./obstacle { first_obstacle }
+import ./pattern { day }
+import ./period { Period }
 import ./route { Route }
 import ./samples { corridor_of }
 
@@ -19,58 +21,57 @@ fn draw_stations(edit rng: random.Rng, is_busy: Bool) -> List<ModelStation> {
   })
 }
 
-fn draw_request(edit rng: random.Rng, is_busy: Bool) -> ModelRequest {
+fn draw_headway(edit rng: random.Rng, is_busy: Bool) -> Int {
+  if is_busy { 10 + rng.below(140) } else { 6_000 + rng.below(day - 5_999) }
+}
+
+fn draw_request(edit rng: random.Rng, is_busy: Bool, most_periods: Int) -> ModelRequest {
   var stops: List<Int> = [0, 1, 2, 3]
   for _ in 0..rng.below(3) { _ = stops.remove(rng.below(stops.size)) }
 
-  if is_busy {
-    from = (day - 200 + rng.below(300)) % day
+  (from, length, max_shift) = if is_busy {
     max_shift = if rng.below(3) == 0 { rng.below(20) } else { day - 1 }
-    ModelRequest {
-      stops,
-      from,
-      until: from + 1 + rng.below(400),
-      headway: 10 + rng.below(140),
-      max_shift,
-    }
+    ((day - 200 + rng.below(300)) % day, 1 + rng.below(400), max_shift)
   } else {
-    from = rng.below(day)
-    until = from + if rng.below(2) == 0 { day } else { 1 + rng.below(day) }
-    ModelRequest {
-      stops,
-      from,
-      until,
-      headway: 6_000 + rng.below(day - 5_999),
-      max_shift: rng.below(70),
-    }
+    (rng.below(day), if rng.below(2) == 0 { day } else { 1 + rng.below(day) }, rng.below(70))
   }
+
+  whole = ModelPeriod { from, until: from + length, headway: draw_headway(edit rng, is_busy) }
+  request = ModelRequest { stops, periods: [whole], max_shift }
+  model.in_periods(
+    request,
+    1 + rng.below(most_periods),
+    edit rng,
+    it => draw_headway(edit it, is_busy),
+  )
 }
 
 fn stops_of(model: Model, request: ModelRequest) -> List<Stop> {
   corridor_of(model.stations).stops(request.stops.map(i => Name(model.stations[i].name)))
 }
 
-fn request_hours(request: ModelRequest) -> Hours {
-  Hours { from: request.from, until: request.until % day }
+fn periods_of(request: ModelRequest) -> Periods {
+  request.periods.map(it => Period { start: it.from, end: it.until, headway: it.headway })
 }
 
 test "the search books what a plain model books, and finds the same first collision" (
   seed: u64,
   is_busy: Bool,
 ) {
+  most_periods = each(1, 4)
   var rng = random.new(seed), traffic = Traffic()
   var model = Model { stations: draw_stations(edit rng, is_busy) }
   for i in 0..8 {
-    request = draw_request(edit rng, is_busy)
-    search = Search(stops_of(model, request), request_hours(request), request.max_shift, traffic)
-    found = search.fit(request.headway)
+    request = draw_request(edit rng, is_busy, most_periods)
+    search = Search(stops_of(model, request), periods_of(request), request.max_shift, traffic)
+    found = search.fit()
     expected = model.fit(request)
     expect found.map(it => ModelFit {
       shift: it.schedule.shift,
       bays: it.calls.map(call => Text(call.bay)),
     }) == expected
 
-    unshifted = one_period(request_hours(request), request.headway, 0)
+    unshifted = Schedule { periods: periods_of(request), shift: 0 }
     obstacle = first_obstacle("r{i}", stops_of(model, request), unshifted, traffic)
     expect obstacle?.collision.second == model.first_unavoidable_second(request)
 
@@ -88,16 +89,17 @@ test "the search books what a plain model books, and finds the same first collis
 }
 
 test "the nearby headway is the one that a plain model finds" (seed: u64) {
+  most_periods = each(1, 4)
   var rng = random.new(seed), traffic = Traffic()
   var model = Model { stations: draw_stations(edit rng, true) }
   for i in 0..6 {
-    request = ModelRequest { ..draw_request(edit rng, true), max_shift: rng.below(8) }
-    search = Search(stops_of(model, request), request_hours(request), request.max_shift, traffic)
-    found = search.nearby_fit(request.headway)
-    expect found.map(it => Int(it.schedule.periods[0].headway)) == model.nearby_headway(request)
+    request = ModelRequest { ..draw_request(edit rng, true, most_periods), max_shift: rng.below(8) }
+    search = Search(stops_of(model, request), periods_of(request), request.max_shift, traffic)
+    found = search.nearby_fit().map(((_, fit)) => fit)
+    expected = model.nearby(request)
+    expect found.map(it => it.schedule.periods) == expected.map(it => periods_of(it))
 
-    fit = found else continue
-    offered = ModelRequest { ..request, headway: fit.schedule.periods[0].headway }
+    (fit, offered) = (found else continue, expected else continue)
     traffic.add("r{i}", Route {
       planner: "",
       corridor: "c",

@@ -13,6 +13,16 @@ pub fn SecondSet.new() -> SecondSet {
   SecondSet {}
 }
 
+// The seconds from `from` up to but not including `until`.
+pub fn SecondSet.of_range(from: Int, until: Int) -> SecondSet {
+  require from >= 0
+  claim every second: Int { result.holds(second) == (from <= second < until) }
+
+  var set = SecondSet()
+  set.add_range(from, until)
+  set
+}
+
 // Adds the seconds from `from` up to but not including `until`.
 pub fn SecondSet.add_range(edit self, from: Int, until: Int) {
   require from >= 0
@@ -52,6 +62,19 @@ pub fn SecondSet.remove_all(edit self, other: SecondSet, offset: Size) {
     if bit > 0 and other.words.get(skipped + i + 1) is some(next) { bits |= next <<% (64 - bit) }
     @words[i] &= ~bits
   }
+}
+
+// What it has of the `count` seconds that begin at `from`, counted from there.
+pub fn SecondSet.slice(self, from: Size, count: Int) -> SecondSet {
+  claim every second: Int {
+    result.holds(second) == (0 <= second < count and @holds(from + second))
+  }
+
+  var kept = SecondSet.of_range(0, min(count, 64 * @words.size - from))
+  var missing = copy kept
+  missing.remove_all(self, from)
+  kept.remove_all(missing, 0)
+  kept
 }
 
 pub fn SecondSet.is_empty(self) -> Bool {

@@ -30,3 +30,14 @@ test "a set agrees with a list of ranges" (
 
   expect set.is_empty() == (count == 0)
 }
+
+test "a slice has just its part of the set" (
+  ranges: List<(Second, Second)>,
+  from: Second,
+  count: Second,
+) {
+  part = set_of(ranges).slice(from, count)
+  for second in 0..400 {
+    expect part.has(second) == (second < count and covers(ranges, from + second))
+  }
+}

@@ -205,7 +205,7 @@ pub spec fn FirstCollision.shows(self, refusal: Refusal) -> Bool {
 pub fn NoRoom.new(name: Str, refusal: Refusal) -> NoRoom {
   claim result.collision.shows(refusal)
   claim if refusal.nearby is some(offer) {
-    result.nearby is some(shown) and shown.shows(name, offer)
+    result.nearby is some(shown) and shown.shows(name, offer.route)
   } else {
     result.nearby is none
   }
@@ -223,6 +223,6 @@ pub fn NoRoom.new(name: Str, refusal: Refusal) -> NoRoom {
         collision.other_day * day + other.pattern.schedule.departure(collision.other_trip)
       ),
     },
-    nearby: refusal.nearby.map(route => Timetable(name, route)),
+    nearby: refusal.nearby.map(offer => Timetable(name, offer.route)),
   }
 }

@@ -6,8 +6,6 @@ spec fn is_search_for(asked: RouteRequest, state: State, search: Search) -> Bool
     and corridor.has_in_order(asked.stops)
     and corridor.has_stops(asked.stops, search.asked_stops)
     and search.traffic.lists(state.routes)
-    and search.hours.from == seconds_since_midnight(asked.from)
-    and search.hours.until == seconds_since_midnight(asked.until.clock)
     and search.max_shift == asked.max_shift_seconds
 }
 
