@@ -307,6 +307,177 @@ test "hours that end at 24:00 are the same as those that end at 00:00" {
   })
 }
 
+// A route from a to b. Each period is written as in "05:00-09:00/240".
+fn periods_json(name: Str, periods: [Str], more: Str = "") -> Text {
+  listed = periods.map(period => {
+    [from, until, headway] =
+      period.replace("/", "-").split('-').list() else panic("this isn't a period")
+    "\{\"from\":\"{from}\",\"until\":\"{until}\",\"headway_seconds\":{headway}}"
+  })
+
+  `{"name":"`
+    + name
+    + `","corridor":"c","stops":["a","b"],"periods":[`
+    + listed.join(",")
+    + "]"
+    + more
+    + "}"
+}
+
+fn old_form(name: Str, from: Str, until: Str, headway: Int) -> Text {
+  route_json(name, headway, from, until, ["a", "b"], corridor: "c")
+}
+
+fn day_route() -> Text {
+  periods_json("day", ["05:00-09:00/240", "09:00-16:00/600", "16:00-20:00/240", "20:00-24:00/720"])
+}
+
+const unshifted_only = `,"max_shift_seconds":0`
+
+// One field of each of the periods that are at this path.
+fn of_periods(reply: Reply, field: Str, path: Str = "periods") -> List<Int> {
+  List.filled_by(reply.int_at("{path}.size"), i => reply.int_at("{path}.{i}.{field}"))
+}
+
+fn departure(client: TestClient, route: Str, trip: Int) -> Text {
+  reply = client.get("/routes/{route}/trips?from={trip}&limit=1")
+  expect reply.int_at("trips.0.number") == trip
+  reply.text_at("trips.0.stops.0.departs")
+}
+
+test "a route runs at several frequencies, survives a crash, and is canceled as one" {
+  with_a_to_b((_, ann) => {
+    reply = ann.post("/routes", day_route())
+    expect reply.status() == 201 and reply.int_at("shift_seconds") == 0
+    expect reply.json_at("headway_seconds") == "null" and reply.int_at("trip_count") == 182
+    expect (reply.text_at("from"), reply.text_at("until")) == ("05:00:00", "00:00:00")
+    expect of_periods(reply, "trip_count") == [60, 42, 60, 20]
+    for _ in 0..2 {
+      expect ann.get("/routes").json_at("routes") == "[{reply.body}]"
+      expect [59, 60, 181].map(it => departure(ann, "day", it))
+        == ["08:56:00", "09:00:00", "23:48:00"]
+      kill()
+      start([])
+    }
+
+    expect ann.delete("/routes/day").status() == 204
+    expect ann.post("/routes", day_route()).body == reply.body
+  })
+}
+
+test "a clash in one period shifts the whole route, or changes its bay all day" {
+  with_a_to_b((marta, ann) => {
+    (bays, shift, bay, first) =
+      each((`["x"]`, 30, "x", "05:00:30"), (`["x","y"]`, 0, "y", "05:00:00"))
+    _ = marta.put("/corridors/c", a_to_b.replace(`["x"]`, bays))
+    noon = ann.post("/routes", old_form("noon", "12:00", "13:00", 600))
+    expect noon.int_at("headway_seconds") == 600 and of_periods(noon, "trip_count") == [6]
+
+    reply = ann.post("/routes", day_route())
+    expect reply.int_at("shift_seconds") == shift and departure(ann, "day", 0) == first
+    trips = ann.get("/routes/day/trips?limit=1")
+    for stop in 0..2 {
+      expect reply.text_at("stops.{stop}.bay") == bay
+        and trips.text_at("trips.0.stops.{stop}.bay") == bay
+    }
+  })
+}
+
+test "no trip starts in a break, so another route may use it" {
+  with_a_to_b((_, ann) => {
+    peak = ann.post("/routes", periods_json("peak", ["06:00-09:00/300", "16:00-19:00/300"]))
+    expect peak.int_at("trip_count") == 72 and departure(ann, "peak", 36) == "16:00:00"
+    expect ann.post("/routes", periods_json("mid", ["09:00-16:00/300"])).int_at("shift_seconds")
+      == 0
+  })
+}
+
+test "a period after midnight is checked against the next day's service" {
+  with_a_to_b((_, ann) => {
+    _ = ann.post("/routes", periods_json("early", ["02:00-02:01/600"]))
+    reply = ann.post(
+      "/routes",
+      periods_json("night", ["22:00-01:00/600", "01:00-04:00/1800"], unshifted_only),
+    )
+    expect reply.status() == 409 and ann.get("/routes/night").status() == 404
+    expect reply.json_at("collision")
+      == `{"station":"a","bay":"x","at":"01:59:30+1",`
+        + `"trip":"02:00:00+1","other_route":"early","other_trip":"02:00:00+1"}`
+    expect of_periods(reply, "headway_seconds", "nearby.periods") == [600, 1_815]
+    expect reply.int_at("nearby.trip_count") == 24
+    expect reply.text_at("nearby.periods.1.from") == "01:00:00"
+    expect reply.text_at("nearby.stops.0.last.departs") == "03:31:15+1"
+  })
+}
+
+test "a route's own buses are kept apart where its periods meet" {
+  with_a_to_b((_, ann) => {
+    periods = ["05:00-05:10:10/300", "05:10:10-06:00/600"]
+    shifted = ann.post("/previews", periods_json("own", periods))
+    expect shifted.int_at("shift_seconds") == 10 and of_periods(shifted, "trip_count") == [2, 5]
+
+    refused = ann.post("/previews", periods_json("own", periods, unshifted_only))
+    expect refused.status() == 409
+    expect refused.json_at("collision")
+      == `{"station":"a","bay":"x","at":"05:09:40",`
+        + `"trip":"05:10:10","other_route":"own","other_trip":"05:10:00"}`
+    expect of_periods(refused, "headway_seconds", "nearby.periods") == [305, 600]
+  })
+}
+
+test "an offer may change a period that has no clash, so as to allow a longer shift" {
+  with_a_to_b((_, ann) => {
+    _ = ann.post("/routes", periods_json("pair", ["12:00-12:01/30"]))
+    reply = ann.post("/routes", periods_json("r", ["05:00-06:00/60", "12:00-13:00/600"]))
+    expect reply.status() == 409 and reply.text_at("collision.station") == "a"
+    expect reply.text_at("collision.at") == "11:59:30"
+      and reply.int_at("nearby.shift_seconds") == 60
+    expect of_periods(reply, "headway_seconds", "nearby.periods") == [61, 600]
+    expect of_periods(reply, "trip_count", "nearby.periods") == [59, 6]
+  })
+}
+
+test "there are 1 to 12 periods within 24 hours, in place of the old fields" {
+  with_a_to_b((_, ann) => {
+    hourly = List.filled_by(13, hour => "{hour.zero_pad(2)}:00-{hour.zero_pad(2)}:30/600")
+    one = ["05:00-09:00/300"]
+    for (body, field) in [
+      (periods_json("r", ["05:00-20:00/300", "20:00-05:01/600"]), "periods"),
+      (periods_json("r", ["05:00-09:00/300", "08:00-10:00/300"]), "periods"),
+      (periods_json("r", ["05:00-05:00/300", "05:00-06:00/300"]), "periods"),
+      (periods_json("r", []), "periods"),
+      (periods_json("r", hourly.map(it => it[..])), "periods"),
+      (periods_json("r", one, `,"headway_seconds":300`), "periods"),
+      (periods_json("r", one, `,"from":"05:00"`), "periods"),
+      (periods_json("r", one, `,"until":"09:00"`), "periods"),
+      (periods_json("r", one, `,"headway_seconds":null`), "headway_seconds"),
+      (periods_json("r", ["05:00-09:00/300", "24:00-01:00/300"]), "periods[1].from"),
+      (periods_json("r", ["05:00-09:00/0"]), "periods[0].headway_seconds"),
+      (h13().replace(`"headway_seconds":300,`, ""), "headway_seconds"),
+      (h13().replace(`"from":"05:00",`, ""), "from"),
+      (h13().replace(`"until":"23:00",`, ""), "until"),
+    ] {
+      for path in ["/routes", "/previews"] {
+        reply = ann.post(path, body)
+        expect reply.status() == 400 and reply.text_at("field") == field
+      }
+    }
+
+    expect ann.post("/previews", periods_json("r", hourly[..12].map(it => it[..])))
+        .int_at("trip_count")
+      == 36
+    whole_day = ann.post("/routes", periods_json("r", ["05:00-20:00/300", "20:00-05:00/600"]))
+    expect whole_day.status() == 201 and whole_day.int_at("trip_count") == 234
+  })
+}
+
+test "the old form means a list of one period" {
+  with_a_to_b((_, ann) => {
+    expect ann.post("/previews", periods_json("h13", ["05:00-23:00/300"])).body
+      == ann.post("/previews", h13()).body
+  })
+}
+
 fn with_key(client: TestClient, key: Str) -> TestClient {
   client.with_header("idempotency-key", key)
 }
@@ -818,6 +989,9 @@ fn set_up_customer(name: Str) -> Customer {
   _ = marta.put("/corridors/caracas", caracas)
   for path in ["/previews", "/routes"] { _ = owner.post(path, route_json(name.lower_ascii())) }
   _ = owner.post("/routes", route_json("{name.lower_ascii()}-2", 420))
+  _ = marta.put("/corridors/c", a_to_b)
+  peaks = periods_json("{name.lower_ascii()}-3", ["06:00-09:00/300", "16:00-19:00/300"])
+  for path in ["/previews", "/routes"] { _ = owner.post(path, peaks) }
   _ = marta.put("/corridors/spare", caracas)
   _ = marta.delete("/corridors/spare")
   _ = marta.delete("/planners/{name}-member")

@@ -2,7 +2,7 @@
 import ./pattern { day, Headway }
 import ./series { TripCount }
 
-const max_periods = 12
+pub const max_periods = 12
 
 // Seconds from the midnight that begins the service day, which may run on past the next one.
 pub type PeriodSecond = Int where 0 <= it < 2 * day

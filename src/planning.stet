@@ -2,55 +2,24 @@
 part proofs/planning
 
 import error
-import json { Json }
-import time
 import server/store
 import ./corridor { Corridor, Name, Stop }
 import ./obstacle { first_obstacle, Obstacle }
-import ./pattern { day, Headway }
-import ./period { Change, Period, Periods }
+import ./period { Change, Periods }
 import ./route { Bus, Call, Route }
-import ./schedule { Hours, Schedule, SecondOfDay }
+import ./schedule { Schedule, SecondOfDay }
 import ./search { Fit, Search }
 import ./state { State }
 import ./traffic { fits_among, Traffic }
 
-pub type ClockTime = time.TimeOfDay where it.ms == 0, "must be a whole second"
-pub type EndTime = TimeOrMidnight where it.clock.ms == 0, "must be a whole second"
 pub type StopNames = List<Name> where 2 <= it.size <= 100, "must list 2 to 100 stations"
 
-// A time of day whose midnight may also be written as 24:00.
-pub data TimeOrMidnight { clock: time.TimeOfDay }
-
-pub TimeOrMidnight is Shown {
-  fn text(self) -> Text { "{@clock}" }
-}
-
-pub TimeOrMidnight is FromText {
-  misfit = "must be a time of day, such as 09:30"
-  fn read(text: Str) -> TimeOrMidnight? {
-    clock = try time.TimeOfDay.parse(if text is "24:00" | "24:00:00" { "00:00" } else { text })
-    TimeOrMidnight { clock }
-  }
-}
-
-pub data RouteRequest is Json {
+pub data RouteRequest {
   name: Name,
   corridor: Name,
   stops: StopNames,
-  headway_seconds: Headway,
-  from: ClockTime,
-  until: EndTime,
-  max_shift_seconds: SecondOfDay = day - 1,
-}
-
-fn RouteRequest.periods(self) -> Periods {
-  hours = Hours {
-    from: @from.ms_since_midnight() / 1_000,
-    until: @until.clock.ms_since_midnight() / 1_000,
-  }
-
-  [Period { start: hours.from, end: hours.from + hours.length(), headway: @headway_seconds }]
+  periods: Periods,
+  max_shift_seconds: SecondOfDay,
 }
 
 fn RouteRequest.route(self, planner: Str, fit: Fit) -> Route {
@@ -64,7 +33,7 @@ fn RouteRequest.route(self, planner: Str, fit: Fit) -> Route {
 pub spec fn RouteRequest.is_met_by(self, route: Route) -> Bool {
   route.corridor == @corridor
     and route.stations() == @stops
-    and route.schedule.periods == @periods()
+    and route.schedule.periods == @periods
     and route.schedule.shift <= @max_shift_seconds
 }
 
@@ -138,7 +107,7 @@ pub fn plan(state: State, planner: Str, asked: RouteRequest) -> Outcome {
   // I get the route that I asked for, and it meets no other bus.
   claim if succeeds and result is :fits(route) {
     asked.could_book(route, state)
-      and route.schedule.periods == asked.periods()
+      and route.schedule.periods == asked.periods
       and route.planner == planner
   }
 
@@ -146,14 +115,14 @@ pub fn plan(state: State, planner: Str, asked: RouteRequest) -> Outcome {
   claim every possible: Route {
     if succeeds
         and asked.could_book(possible, state)
-        and possible.schedule.periods == asked.periods() {
+        and possible.schedule.periods == asked.periods {
       result is :fits(route) and route.schedule.shift <= possible.schedule.shift
     }
   }
 
   // The collision that I'm shown is the first one of my route with no shift.
   claim if succeeds and result is :no_room(refusal) {
-    refusal.schedule.periods == asked.periods()
+    refusal.schedule.periods == asked.periods
       and refusal.schedule.shift == 0
       and state.corridors.row(asked.corridor) is some(it)
       and refusal.obstacle.is_first(
@@ -177,8 +146,8 @@ pub fn plan(state: State, planner: Str, asked: RouteRequest) -> Outcome {
   // The offer changes one period's headway to a nearby one, and it fits.
   claim if succeeds and result is :no_room(refusal) and refusal.nearby is some(offer) {
     asked.could_book(offer.route, state)
-      and offer.change.gives(offer.route.schedule.periods, asked.periods())
-      and offer.change.is_nearby(asked.periods())
+      and offer.change.gives(offer.route.schedule.periods, asked.periods)
+      and offer.change.is_nearby(asked.periods)
   }
 
   // If any such change fits, I'm offered the nearest.
@@ -187,9 +156,9 @@ pub fn plan(state: State, planner: Str, asked: RouteRequest) -> Outcome {
       if succeeds
           and result is :no_room(refusal)
           and asked.could_book(possible, state)
-          and change.gives(possible.schedule.periods, asked.periods())
-          and change.is_nearby(asked.periods()) {
-        refusal.nearby is some(offer) and not change.is_nearer(offer.change, asked.periods())
+          and change.gives(possible.schedule.periods, asked.periods)
+          and change.is_nearby(asked.periods) {
+        refusal.nearby is some(offer) and not change.is_nearer(offer.change, asked.periods)
       }
     }
   }
@@ -201,7 +170,7 @@ pub fn plan(state: State, planner: Str, asked: RouteRequest) -> Outcome {
   }
 
   traffic = Traffic.of(state.routes)
-  search = Search(stops, asked.periods(), asked.max_shift_seconds, traffic)
+  search = Search(stops, asked.periods, asked.max_shift_seconds, traffic)
   proof search_misses_nothing(asked, state, search)
   if search.fit() is some(fit) {
     proof a_fit_stops_once(asked, state, search, fit)
@@ -210,7 +179,7 @@ pub fn plan(state: State, planner: Str, asked: RouteRequest) -> Outcome {
     return :fits(route)
   }
 
-  schedule = Schedule { periods: asked.periods(), shift: 0 }
+  schedule = Schedule { periods: asked.periods, shift: 0 }
   obstacle = first_obstacle(asked.name, stops, schedule, traffic)
     else panic("a route that doesn't fit has a collision")
   nearby = search.nearby_fit().map(((change, fit)) => {

@@ -1,8 +1,11 @@
 // These tests plan whole days of frequent buses, on corridors that share bays, and compare the
 // replies with a chart of every second.
 import random
+import time
 import ./chart { visits_of, Chart, Visit }
 import ./model { ModelFit, ModelPeriod, ModelRequest, ModelStation }
+import ./pattern { day }
+import ./route_body { ListedPeriod, ListedPeriods, RouteBody, TimeOrMidnight }
 import ./samples
 import ./timetable { FirstCollision, NoRoom, Timetable }
 
@@ -25,17 +28,24 @@ fn draw_headway(edit rng: random.Rng) -> Int {
   [120, 180, 240, 300, 360, 420, 600, 1_500, 30 + rng.below(900)][rng.below(9)]
 }
 
-fn draw_request(edit rng: random.Rng) -> ModelRequest {
+fn draw_request(edit rng: random.Rng, most_periods: Int) -> ModelRequest {
   var stops: List<Int> = [0, 1, 2, 3]
   for _ in 0..rng.below(3) { _ = stops.remove(rng.below(stops.size)) }
 
   (from_hour, length) = [(5, 18), (4, 18), (6, 19), (22, 8), (3, 24)][rng.below(5)]
   from = from_hour * hour + [0, rng.below(hour)][rng.below(2)]
-  ModelRequest {
+  whole = ModelRequest {
     stops,
     periods: [ModelPeriod { from, until: from + length * hour, headway: draw_headway(edit rng) }],
     max_shift: [day - 1, day - 1, rng.below(200)][rng.below(3)],
   }
+
+  if most_periods == 1 { return whole }
+  model.in_periods(whole, 1 + rng.below(most_periods), edit rng, it => draw_headway(edit it))
+}
+
+fn clock(second: Int) -> time.TimeOfDay {
+  time.TimeOfDay.from_ms_since_midnight(second % day * 1_000)
 }
 
 fn route_request(
@@ -44,17 +54,24 @@ fn route_request(
   visits: [Visit],
   request: ModelRequest,
 ) -> RouteRequest {
-  RouteRequest {
+  periods = request.periods.map(it => ListedPeriod {
+    from: clock(it.from),
+    until: TimeOrMidnight { clock: clock(it.until) },
+    headway_seconds: it.headway,
+  })
+
+  body = RouteBody {
     name: "r{number}",
     corridor: "c{corridor}",
     stops: visits.map(visit => Name(visit.station)),
-    headway_seconds: request.periods[0].headway,
-    from: time.TimeOfDay.from_ms_since_midnight(request.periods[0].from * 1_000),
-    until: TimeOrMidnight {
-      clock: time.TimeOfDay.from_ms_since_midnight(request.periods[0].until % day * 1_000),
-    },
+    periods: ListedPeriods(periods),
+    headway_seconds: none,
+    from: none,
+    until: none,
     max_shift_seconds: request.max_shift,
   }
+
+  body.request()
 }
 
 // Reads a time such as "00:05:00+1".
@@ -66,9 +83,16 @@ fn seconds(text: Str) -> Int {
 
 fn expect_timetable(shown: Timetable, visits: [Visit], request: ModelRequest, fit: ModelFit) {
   departures = request.departures(fit.shift)
-  expect (seconds(shown.from), seconds(shown.until))
-    == (request.periods[0].from, request.periods[0].until % day)
-  expect (shown.headway_seconds, shown.shift_seconds) == (request.periods[0].headway, fit.shift)
+  (first, last) = (request.periods[0], request.periods[request.periods.size - 1])
+  expect (seconds(shown.from), seconds(shown.until)) == (first.from, last.until % day)
+  expect shown.headway_seconds == if request.periods.size == 1 { some(first.headway) } else { none }
+  expect shown.periods.map(
+    it => (seconds(it.from), seconds(it.until), it.headway_seconds, it.trip_count)
+  )
+    == request.periods.map(
+      it => (it.from % day, it.until % day, it.headway, it.departures(fit.shift).size)
+    )
+  expect shown.shift_seconds == fit.shift
   expect shown.trip_count == departures.size
   expect shown.stops.map(stop => stop.bay) == fit.bays
   for i, stop in shown.stops {
@@ -108,7 +132,18 @@ fn expect_collision(
 }
 
 fn expect_nearby(shown: Timetable?, booked: Chart, visits: [Visit], request: ModelRequest) {
+  // To save time, it doesn't try changing a period if the others have no room even without it.
+  could_help = List.filled_by(request.periods.size, at => {
+    var others = copy request
+    _ = others.periods.remove(at)
+    others.periods.is_empty() or booked.fit(visits, others) is not none
+  })
+
   for changed in model.nearby_requests(request) {
+    if any at, period in changed.periods { period != request.periods[at] and not could_help[at] } {
+      continue
+    }
+
     fit = booked.fit(visits, changed) else continue
     return expect_timetable(shown else panic("a nearby headway fits"), visits, changed, fit)
   }
@@ -119,13 +154,13 @@ fn expect_nearby(shown: Timetable?, booked: Chart, visits: [Visit], request: Mod
 type Seen = unshifted | shifted | offer | no_offer | own_bus | other_corridor | other_day
 
 // Plans and cancels routes, checks each reply, and returns the kinds of reply that there were.
-fn plan_a_day(seed: u64) -> Set<Seen> {
+fn plan_a_day(seed: u64, most_periods: Int) -> Set<Seen> {
   var rng = random.new(seed), state = State(), booked = Chart {}, seen = Set<Seen>()
   corridors = List.filled_by(3, _ => draw_corridor(edit rng))
   for i, stations in corridors { state.corridors.put("c{i}", samples.corridor_of(stations)) }
 
   for number in 0..12 {
-    (corridor, request) = (rng.below(3), draw_request(edit rng))
+    (corridor, request) = (rng.below(3), draw_request(edit rng, most_periods))
     visits = visits_of(corridors[corridor], request)
     asked = route_request(number, corridor, visits, request)
     match plan(state, "ann", asked) {
@@ -162,11 +197,16 @@ fn plan_a_day(seed: u64) -> Set<Seen> {
 }
 
 test "on a real day, each timetable, collision and nearby frequency is the chart's" (seed: u64) {
-  _ = plan_a_day(seed)
+  _ = plan_a_day(seed, most_periods: 1)
+}
+
+test "they are the chart's for routes of up to twelve periods too" (seed: u64) {
+  _ = plan_a_day(seed, most_periods: 12)
 }
 
 test "those days have every kind of reply" {
+  most_periods = each(1, 12)
   var seen = Set<Seen>()
-  for seed in 0..8 { seen.add_all(plan_a_day(u64(seed))) }
+  for seed in 0..8 { seen.add_all(plan_a_day(u64(seed), most_periods)) }
   expect Seen.all.filter(kind => not seen.has(kind)) == []
 }

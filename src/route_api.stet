@@ -9,13 +9,14 @@ import ./corridor { Name }
 import ./draft { Draft }
 import ./paging { PageSize, Wanted }
 import ./planning { Refusal, RouteRequest }
+import ./route_body { RouteBody }
 import ./state { database }
 import ./timetable { NoRoom, Timetable, Trip }
 
 pub fn add_routes(edit router: http.Router<Text>) {
   // A search of the largest corridor can take seconds.
   router.with(http.Options { cpu: 20s }, group => {
-    group.write("POST /routes", book)
+    group.write("POST /routes", read_and_book)
     group.read("POST /previews", preview)
   })
 
@@ -23,6 +24,10 @@ pub fn add_routes(edit router: http.Router<Text>) {
   router.read("GET /routes/:name", show)
   router.read("GET /routes/:name/trips", list_trips)
   router.write("DELETE /routes/:name", cancel)
+}
+
+fn read_and_book(planner: Planner, request: Request, body: RouteBody) -> Response {
+  book(planner, request, body.request())
 }
 
 fn book(planner: Planner, request: Request, asked: RouteRequest) -> Response {
@@ -65,7 +70,8 @@ fn first_reply(planner: Planner, request: Request) -> Response? {
 }
 
 // Answers as `book` would, but saves nothing and doesn't mind if the name is taken.
-fn preview(planner: Planner, request: Request, asked: RouteRequest) -> Response {
+fn preview(planner: Planner, request: Request, body: RouteBody) -> Response {
+  asked = body.request()
   match database.read(request, state => planning.plan(state, planner.caller.id, asked)) {
     :fits(route) => http.json_of(200, Timetable(asked.name, route))
     :no_room(refusal) => no_room(asked.name, refusal)
