@@ -150,19 +150,32 @@ pub fn Search.nearby_fit(self) -> (Change, Fit)? {
     every change: Change { not (change.is_nearby(@periods) and @has_room_with(change)) }
   }
 
-  for distance in 1..max_headway_change + 1 {
-    if @fit_lengthened_by(distance) is some(found) { return found }
-    if @fit_lengthened_by(-distance) is some(found) { return found }
+  // Taking one period at a time keeps its sets in the processor's cache.
+  var best: (Change, Fit)? = none
+  for at in 0..@periods.size {
+    (change, fit) = @nearby_fit_in(at) else continue
+    if best is some((earlier, _)) and @rank(earlier) <= @rank(change) { continue }
+    best = (change, fit)
   }
 
-  none
+  best
 }
 
-// Returns the first period that makes room by this change in its headway.
-fn Search.fit_lengthened_by(self, seconds: Int) -> (Change, Fit)? {
-  for at, period in @periods {
-    if 2 * seconds.abs() > period.headway { continue }
-    change = Change { period: at, headway: Headway.of(period.headway + seconds) else continue }
+// The order in which one period's headways are tried.
+fn Search.rank(self, change: Change) -> Int {
+  seconds = change.headway - @periods[change.period].headway
+  if seconds > 0 { 2 * seconds - 1 } else { -2 * seconds }
+}
+
+fn Search.nearby_fit_in(self, period: Int) -> (Change, Fit)? {
+  headway = @periods[period].headway
+  for distance in 1..min(headway / 2, max_headway_change) + 1 {
+    if Headway.of(headway + distance) is some(longer) {
+      change = Change { period, headway: longer }
+      if @fit_with(change) is some(fit) { return (change, fit) }
+    }
+
+    change = Change { period, headway: headway - distance }
     if @fit_with(change) is some(fit) { return (change, fit) }
   }
 

@@ -64,7 +64,7 @@ pub fn Series.first_overlap(self, other: Series) -> Overlap? {
 pub fn Series.end(self) -> Int { @first_arrival + (@trips - 1) * @headway + @dwell }
 
 // It loops over the other series' trips, since those that are booked into a bay can't outnumber
-// the seconds in a day.
+// the seconds in a day. It skips those before and after its own, or each period would see them all.
 fn Series.first_overlap_on(self, other_day: Int, other: Series) -> Overlap? {
   claim if result is some(found) { found.is_between(self, other) }
   claim every possible: Overlap {
@@ -73,11 +73,13 @@ fn Series.first_overlap_on(self, other_day: Int, other: Series) -> Overlap? {
     }
   }
 
-  for other_trip in 0..other.trips {
+  first = other.first_trip_to_leave_after(@first_arrival - other_day * day)
+  for other_trip in first..other.trips {
     other_arrival = other_day * day + other.first_arrival + other_trip * other.headway
     trip = @first_trip_to_leave_after(other_arrival)
+    if trip >= @trips { break }
     arrival = @first_arrival + trip * @headway
-    if trip < @trips and arrival < other_arrival + other.dwell {
+    if arrival < other_arrival + other.dwell {
       return Overlap { second: max(arrival, other_arrival), trip, other_day, other_trip }
     }
   }
