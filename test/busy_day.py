@@ -23,19 +23,31 @@ STATIONS = [
 
 
 def seconds(clock_time):
-    hour, minute, second = map(int, clock_time[:8].split(":"))
+    hour, minute, second = map(int, (clock_time + ":00")[:8].split(":"))
     return int(clock_time[8:] or 0) * DAY + hour * 3_600 + minute * 60 + second
 
 
+HOURS = [
+    [("04:30", "23:30")],
+    [("22:00", "02:00")],
+    [("00:00", "05:00")],
+    [("03:00", "03:00")],
+    [("05:00", "09:00"), ("09:00", "16:00"), ("16:00", "20:00"), ("20:00", "05:00")],
+    [("16:00", "19:00"), ("23:00", "00:30"), ("06:00", "09:00")],
+]
+
+
 def draw_request(number):
-    start, end = rng.choice([("04:30", "23:30"), ("22:00", "02:00"), ("00:00", "05:00"), ("03:00", "03:00")])
+    """Returns a request, which is in the old form if it has one period."""
+    periods = [
+        {"from": start, "until": end, "headway_seconds": rng.choice([180, 240, 300, 360, 420, 600, 601, 900])}
+        for start, end in rng.choice(HOURS)
+    ]
     return {
         "name": f"r{number}",
         "corridor": "trunk",
         "stops": [STATIONS[i]["name"] for i in sorted(rng.sample(range(25), rng.randint(2, 12)))],
-        "headway_seconds": rng.choice([180, 240, 300, 360, 420, 600, 601, 900]),
-        "from": start,
-        "until": end,
+        **(periods[0] if len(periods) == 1 else {"periods": periods}),
     }
 
 
@@ -43,16 +55,27 @@ def book(server, request):
     """Returns the request and its timetable, taking the nearby frequency if it has to."""
     status, reply = server.call("POST", "/routes", request)
     if status == 409 and reply["nearby"]:
-        request = dict(request, headway_seconds=reply["nearby"]["headway_seconds"])
+        if "periods" in request:
+            fields = ["from", "until", "headway_seconds"]
+            request = dict(request, periods=[{f: it[f] for f in fields} for it in reply["nearby"]["periods"]])
+        else:
+            request = dict(request, headway_seconds=reply["nearby"]["headway_seconds"])
         status, reply = server.call("POST", "/routes", request)
     assert status == 201 or reply["error"] == "no_room", reply
     return (request, reply) if status == 201 else None
 
 
+def expected_departures(request, shift):
+    end = 0
+    for period in request.get("periods", [request]):
+        start = end + (seconds(period["from"]) - end) % DAY
+        end = start + 1 + (seconds(period["until"]) - start - 1) % DAY
+        yield from range(start + shift, end, period["headway_seconds"])
+
+
 def expected_stays(request, shift):
     """Yields each trip's list of (station, arrival, departure)."""
-    start, end = seconds(request["from"] + ":00"), seconds(request["until"] + ":00")
-    for departure in range(start + shift, end if end > start else end + DAY, request["headway_seconds"]):
+    for departure in expected_departures(request, shift):
         stays = []
         for station in STATIONS:
             if stays:
@@ -70,6 +93,7 @@ with Server() as server:
         booked = [it for it in pool.map(lambda request: book(server, request), requests) if it]
     print(f"{len(booked)} of {len(requests)} routes were booked")
     assert 10 < len(booked) < len(requests)
+    assert any("periods" in request for request, _ in booked)
 
     server.crash_and_restart()
     timetables = sorted((timetable for _, timetable in booked), key=lambda it: it["name"])

@@ -4,7 +4,7 @@ import sys
 from concurrent.futures import ThreadPoolExecutor
 
 sys.dont_write_bytecode = True
-from server import Server, all_day_route, largest_corridor, long_name
+from server import Server, all_day_route, largest_corridor, long_name, twelve_period_route
 
 with Server() as server:
     corridor = largest_corridor(dwell=1)
@@ -17,6 +17,9 @@ with Server() as server:
     assert len(last_page["trips"]) == 200 and last_page["next"] is None
     server.expect(200, "PUT", "/corridors/largest", corridor)
     server.expect(409, "DELETE", "/corridors/largest")
+    server.expect(204, "DELETE", "/routes/solid")
+    assert server.expect(201, "POST", "/routes", twelve_period_route("solid", 1))["trip_count"] == 86_400
+    assert server.expect(200, "GET", "/routes/solid/trips?from=86200&limit=200") == last_page
     server.expect(204, "DELETE", "/routes/solid")
 
     first_reply = server.expect(201, "POST", "/routes", all_day_route("new", 1_201), key="k1")
@@ -34,6 +37,9 @@ with Server() as server:
 
     refusal = server.expect(409, "POST", "/previews", all_day_route("new", 1_201))
     assert refusal["collision"]["station"] == long_name(0) and refusal["nearby"] is None
+
+    # Twelve periods have twelve times as many nearby headways to try.
+    assert server.expect(409, "POST", "/routes", twelve_period_route("new", 1_201))["nearby"] is None
 
     # It's refused the same way when other changes are saved during its search.
     with ThreadPoolExecutor(1) as pool:

@@ -70,8 +70,8 @@ def long_name(number):
     return str(number).rjust(40, "x")
 
 
-def largest_corridor(dwell):
-    bays = [long_name(bay) for bay in range(16)]
+def largest_corridor(dwell, bay_count=16):
+    bays = [long_name(bay) for bay in range(bay_count)]
     return {
         "stations": [
             {"name": long_name(i), "bays": bays, "run_seconds": 100 if i else 0, "dwell_seconds": dwell}
@@ -91,3 +91,14 @@ def all_day_route(name, headway, **changes):
         "until": "00:00",
         **changes,
     }
+
+
+def twelve_period_route(name, headway, **changes):
+    """The same, with the day in periods of two hours."""
+    route = all_day_route(name, headway, **changes)
+    del route["from"], route["until"], route["headway_seconds"]
+    route["periods"] = [
+        {"from": f"{hour:02}:00", "until": f"{hour + 2:02}:00", "headway_seconds": headway}
+        for hour in range(0, 24, 2)
+    ]
+    return route
