@@ -2,20 +2,23 @@
 part proofs/bay_choice
 
 import ./corridor { Name, Stop, Timing }
-import ./pattern { day, Headway }
+import ./pattern { day, Headway, Pattern }
 import ./period { Change, Period, Periods }
 import ./schedule { Schedule, SecondOfDay }
 import ./second_set { SecondSet }
-import ./series { Series }
+import ./series { Overlap, Series }
 import ./traffic { Booking, Traffic }
 
 // Trying another headway only has to look at that period's trips, since it has a set for what the
 // others rule out. So twelve periods take little longer to search than one that's as long.
 pub type BayChoice { pub readonly name: Name, periods: List<PeriodChoice> }
+  claim every it in @periods { 1 <= it.length <= day and is_within(it.blocked, it.length) }
 
 // `blocked` has the departures, in seconds after the period starts, whose bus would meet another
 // here. `barred` has the shifts with which a bus of one of the other periods would.
 data PeriodChoice { length: Int, blocked: SecondSet, barred: SecondSet }
+
+pub spec fn BayChoice.has_period(self, period: Int) -> Bool { 0 <= period < @periods.size }
 
 // Whether the bay is free all day, with that change and this shift.
 pub spec fn BayChoice.admits(self, change: Change, shift: Int) -> Bool {
@@ -26,7 +29,7 @@ pub spec fn BayChoice.admits(self, change: Change, shift: Int) -> Bool {
 
 // The bay admits just the schedules whose buses meet no booked one there.
 pub spec fn BayChoice.stands_for(self, stop: Stop, periods: Periods, traffic: Traffic) -> Bool {
-  every change: Change {
+  @periods.size == periods.size and every change: Change {
     every schedule: Schedule {
       if change.gives(schedule.periods, periods) {
         @admits(change, schedule.shift)
@@ -41,21 +44,63 @@ pub fn BayChoice.new(name: Name, stop: Stop, periods: Periods, traffic: Traffic)
   claim result.name == name and result.stands_for(stop, periods, traffic)
 
   (start, end) = (periods[0].start, periods[periods.size - 1].end)
-  all_day = blocked_departures(start, end - start, stop.timing, traffic.at(stop.station, name))
+  bookings = traffic.at(stop.station, name)
+  all_day = blocked_departures(start, end - start, stop.timing, bookings)
   blocked = periods.map(period => all_day.slice(period.start - start, period.length()))
+  prove every i, period in periods {
+    is_blocked_in(blocked[i], period.start, period.length(), stop.timing, bookings)
+  }
+
   barred = barred_by_others(periods, blocked)
   choices = List.filled_by(periods.size, i => {
     PeriodChoice { length: periods[i].length(), blocked: blocked[i], barred: barred[i] }
   })
 
-  BayChoice { name, periods: choices }
+  bay = BayChoice { name, periods: choices }
+  prove every change: Change {
+    every schedule: Schedule {
+      if change.gives(schedule.periods, periods) {
+        bay.admits(change, schedule.shift)
+          == traffic.is_free(stop.station, name, schedule.pattern(stop.timing))
+      }
+    }
+  } by {
+    if change.gives(schedule.periods, periods) {
+      misses_all_is_exact(blocked, schedule.pattern(stop.timing), bookings)
+      prove barred[change.period].holds(schedule.shift) == any other in 0..periods.size {
+        other != change.period
+          and not misses(blocked[other], periods[other].headway, schedule.shift)
+      }
+    }
+  }
+
+  bay
 }
 
 // Returns those of the `length` departures from `start` whose bus would meet a booked one.
 fn blocked_departures(start: Int, length: Int, timing: Timing, bookings: [Booking]) -> SecondSet {
+  proved require 0 <= start < day, 1 <= length <= day
+  claim never panics
+  claim is_blocked_in(result, start, length, timing, bookings)
+
   var blocked = SecondSet()
-  for booking in bookings {
+  for at, booking in bookings {
+    invariant is_blocked_in(blocked, start, length, timing, bookings[..at])
+
+    spec earlier = blocked
     for period in 0..booking.pattern.schedule.periods.size {
+      invariant every departure: Int {
+        blocked.holds(departure)
+          == (earlier.holds(departure)
+            or 0 <= departure < length and any done in 0..period {
+              meets_any(
+                start + departure + timing.arrives_after,
+                timing.dwell,
+                booking.pattern.series(done),
+              )
+            })
+      }
+
       block_departures(edit blocked, start, length, timing, booking.pattern.series(period))
     }
   }
@@ -70,6 +115,15 @@ fn block_departures(
   timing: Timing,
   series: Series,
 ) {
+  proved require 0 <= start < day, 1 <= length <= day
+  claim never panics
+  claim every departure: Int {
+    blocked.holds(departure)
+      == ((old blocked).holds(departure)
+        or 0 <= departure < length
+          and meets_any(start + departure + timing.arrives_after, timing.dwell, series))
+  }
+
   // A booked bus blocks this many departures in a row. With the first of them, our bus would
   // still be in the bay for one second after that one arrives.
   width = timing.dwell + series.dwell - 1
@@ -92,17 +146,51 @@ fn block_departures(
 
 // For each period, returns the shifts that the other periods rule out.
 fn barred_by_others(periods: Periods, blocked: [SecondSet]) -> List<SecondSet> {
+  proved require blocked.size == periods.size
+  proved require every i, period in periods { is_within(blocked[i], period.length()) }
+  claim never panics
+  claim result.size == periods.size
+  claim every i in 0..periods.size {
+    every shift: Int {
+      if every period in periods { 0 <= shift < period.length() } {
+        result[i].holds(shift) == any other in 0..periods.size {
+          other != i and bars(periods[other], blocked[other], shift)
+        }
+      }
+    }
+  }
+
   var barred = List.filled(periods.size, SecondSet())
   if periods.size == 1 { return barred }
 
   // No shift is as long as the shortest period, so together these sets are at most a day long.
   shortest = periods.map(period => period.length()).min() else panic("a route has periods")
   for at, period in periods {
+    invariant barred.size == periods.size and every i in 0..periods.size {
+      every shift: Int {
+        barred[i].holds(shift)
+          == (0 <= shift < shortest
+            and any other in 0..at { other != i and bars(periods[other], blocked[other], shift) })
+      }
+    }
+
     var shifts = SecondSet.of_range(0, min(shortest, period.headway))
     var free = copy shifts
     remove_blocked(edit free, blocked[at], period.length(), period.headway)
     shifts.remove_all(free, 0)
+    prove every shift: Int {
+      shifts.holds(shift) == (0 <= shift < shortest and bars(period, blocked[at], shift))
+    }
+
+    spec earlier = barred
     for other in 0..periods.size {
+      invariant barred.size == periods.size and every i in 0..periods.size {
+        every shift: Int {
+          barred[i].holds(shift)
+            == (earlier[i].holds(shift) or i < other and i != at and shifts.holds(shift))
+        }
+      }
+
       if other != at { barred[other].add_all(shifts) }
     }
   }
@@ -112,6 +200,7 @@ fn barred_by_others(periods: Periods, blocked: [SecondSet]) -> List<SecondSet> {
 
 // Returns those of the shifts with which every bus finds this bay free.
 pub fn BayChoice.free_shifts(self, change: Change, shifts: SecondSet) -> SecondSet {
+  proved require @has_period(change.period)
   claim never panics
   claim every shift: Int {
     result.holds(shift) == (shifts.holds(shift) and @admits(change, shift))
@@ -125,6 +214,8 @@ pub fn BayChoice.free_shifts(self, change: Change, shifts: SecondSet) -> SecondS
 }
 
 pub fn BayChoice.is_free(self, change: Change, shift: SecondOfDay) -> Bool {
+  proved require @has_period(change.period)
+  claim never panics
   claim result == @admits(change, shift)
 
   changed = @periods[change.period]
@@ -135,6 +226,12 @@ pub fn BayChoice.is_free(self, change: Change, shift: SecondOfDay) -> Bool {
 
 // Removes the shifts with which one of a period's buses would leave in a second that's blocked.
 fn remove_blocked(edit shifts: SecondSet, blocked: SecondSet, length: Int, headway: Headway) {
+  proved require 1 <= length <= day, is_within(blocked, length)
+  claim never panics
+  claim every shift: Int {
+    shifts.holds(shift) == ((old shifts).holds(shift) and misses(blocked, headway, shift))
+  }
+
   for trip in 0..length.ceil_div(headway) {
     invariant every shift: Int {
       shifts.holds(shift)

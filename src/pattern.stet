@@ -1,9 +1,11 @@
 // How one route uses one bay, and when two such patterns collide. Times are in seconds from the
 // midnight that begins a service day, so those of a trip that runs past midnight are over `day`.
+part proofs/pattern
+
 import ./corridor { DwellSeconds, Timing }
 import ./period { Periods }
 import ./schedule { Schedule, TripId }
-import ./series { Series }
+import ./series { Overlap, Series }
 
 pub const day = 86_400
 
@@ -60,8 +62,32 @@ pub fn Pattern.first_collision(self, other: Pattern) -> Collision? {
 
   var first: Collision? = none
   for period in 0..@schedule.periods.size {
+    invariant if first is some(found) { found.is_between(self, other) }
+    invariant every possible: Collision {
+      if possible.trip.period < period and possible.is_between(self, other) {
+        first is some(found) and found.second <= possible.second
+      }
+    }
+
     mine = @series(period)
     for other_period in 0..other.schedule.periods.size {
+      invariant if first is some(found) { found.is_between(self, other) }
+      invariant every possible: Collision {
+        if (possible.trip.period < period
+              or possible.trip.period == period and possible.other_trip.period < other_period)
+            and possible.is_between(self, other) {
+          first is some(found) and found.second <= possible.second
+        }
+      }
+
+      prove every possible: Collision {
+        if possible.trip.period == period
+            and possible.other_trip.period == other_period
+            and possible.is_between(self, other) {
+          possible.overlap().is_between(mine, other.series(other_period))
+        }
+      }
+
       found = mine.first_overlap(other.series(other_period)) else continue
       if first is some(best) and best.second <= found.second { continue }
       first = Collision {
@@ -85,9 +111,15 @@ pub fn Pattern.first_collision_with_itself(self) -> Collision? {
     }
   }
 
+  claim never panics
+  claim (result is none) == @is_spaced()
+
   // If any two buses meet, then so do two in a row.
+  proof collisions_are_crowding(self)
   count = @schedule.periods.size
   for period in 0..count {
+    invariant every done in 0..period { @starts_clear(done) and @keeps_apart(done) }
+
     (buses, trip) = (@series(period), TripId { period, index: 0 })
     (other_day, previous) = if period == 0 { (-1, count - 1) } else { (0, period - 1) }
     if other_day * day + @series(previous).end() > buses.first_arrival {
@@ -111,6 +143,7 @@ pub fn Pattern.first_collision_with_itself(self) -> Collision? {
 // Returns the smallest shift that keeps these periods' own buses apart, at a stop of this length.
 // A shift moves them all alike, so it only helps by costing a period its last trip.
 pub fn least_shift(periods: Periods, dwell: DwellSeconds) -> Int {
+  claim never panics
   claim result >= 0
   claim every pattern: Pattern {
     if pattern.schedule.periods == periods and pattern.timing.dwell == dwell {
@@ -120,19 +153,35 @@ pub fn least_shift(periods: Periods, dwell: DwellSeconds) -> Int {
 
   var least = 0
   for at, period in periods {
-    next_start = if at + 1 < periods.size { periods[at + 1].start } else { periods[0].start + day }
-    least = max(
-      least,
-      period.length()
-        - most_trips(period.headway, dwell, next_start - period.start) * period.headway,
-    )
+    invariant least >= 0
+    invariant every shift: Int {
+      shift < 0
+        or (shift >= least) == every done in 0..at {
+          not periods[done].runs(shift, most_trips(periods, done, dwell))
+        }
+    }
+
+    least = max(least, period.length() - most_trips(periods, at, dwell) * period.headway)
+  }
+
+  prove every pattern: Pattern {
+    if pattern.schedule.periods == periods and pattern.timing.dwell == dwell {
+      pattern.avoids_itself() == (pattern.schedule.shift >= least)
+    }
+  } by {
+    few_trips_avoid_each_other(pattern)
   }
 
   least
 }
 
-// How many buses can use a bay one after another, and all have left it within `room` seconds.
-fn most_trips(headway: Headway, dwell: DwellSeconds, room: Int) -> Int {
+// How many of this period's buses can use a bay in turn, and be gone before the next period's
+// first.
+fn most_trips(periods: Periods, at: Int, dwell: DwellSeconds) -> Int {
+  require 0 <= at < periods.size
+
+  next_start = if at + 1 < periods.size { periods[at + 1].start } else { periods[0].start + day }
+  (room, headway) = (next_start - periods[at].start, periods[at].headway)
   if room < dwell { 0 } else if headway < dwell { 1 } else { (room - dwell) / headway + 1 }
 }
 

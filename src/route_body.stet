@@ -98,7 +98,26 @@ fn in_running_order(listed: ListedPeriods) -> Periods? {
 
   first_start = listed[0].hours().from
   var periods = List<Period>(), end: Int = first_start
-  for period in listed {
+  for at, period in listed {
+    invariant periods.size == at and first_start <= end <= first_start + day
+    invariant if at == 0 {
+      end == first_start
+    } else {
+      end == periods[at - 1].end and periods[0].start == first_start
+    }
+
+    invariant every i in 0..at {
+      listed[i].describes(periods[i])
+        and periods[i].end <= end
+        and every j in 0..i { periods[j].end <= periods[i].start }
+    }
+
+    invariant every other: Periods {
+      if are_listed(other, listed) {
+        every i in 0..at { other[i] == periods[i] }
+      }
+    }
+
     hours = period.hours()
     start = end + (hours.from - end).floor_mod(day)
     end = start + hours.length()
@@ -110,5 +129,8 @@ fn in_running_order(listed: ListedPeriods) -> Periods? {
 }
 
 fn ListedPeriod.hours(self) -> Hours {
+  claim result.from == seconds_since_midnight(@from)
+    and result.until == seconds_since_midnight(@until.clock)
+
   Hours { from: @from.ms_since_midnight() / 1_000, until: @until.clock.ms_since_midnight() / 1_000 }
 }

@@ -17,15 +17,8 @@ pub spec fn Schedule.runs(self, trip: TripId) -> Bool {
   0 <= trip.period < @periods.size and @periods[trip.period].runs(@shift, trip.index)
 }
 
-// Whether this trip runs, and leaves its first stop in that second of its service day.
-pub spec fn Schedule.leaves(self, trip: TripId, second: Int) -> Bool {
-  @runs(trip)
-    and second == @periods[trip.period].start + @shift + trip.index * @periods[trip.period].headway
-}
-
 pub fn Schedule.departure(self, trip: TripId) -> Int {
   require 0 <= trip.period < @periods.size
-  claim if @runs(trip) { @leaves(trip, result) }
 
   period = @periods[trip.period]
   period.start + @shift + trip.index * period.headway
@@ -37,12 +30,36 @@ pub fn Schedule.last_trip_of(self, period: Int) -> TripId {
   TripId { period, index: @periods[period].trips(@shift) - 1 }
 }
 
-pub fn Schedule.trips(self) -> Int { @periods.sum(period => period.trips(@shift)) }
+// How many trips there are in the periods before this one.
+pub spec fn Schedule.trips_before(self, period: Int) -> Int {
+  require 0 <= period <= @periods.size
+  claim 0 <= result <= period * day
+
+  if period == 0 {
+    0
+  } else {
+    @trips_before(period - 1) + @periods[period - 1].trips(@shift)
+  }
+}
+
+pub fn Schedule.trips(self) -> Int {
+  claim result == @trips_before(@periods.size)
+
+  @periods.sum(period => period.trips(@shift))
+}
 
 // Trips are numbered from 0 through all of the periods. Returns none after the last.
 pub fn Schedule.trip(self, number: Size) -> TripId? {
+  claim if result is some(trip) {
+    @runs(trip) and number == @trips_before(trip.period) + trip.index
+  }
+
+  claim if result is none { number >= @trips_before(@periods.size) }
+
   var index: Int = number
   for at, period in @periods {
+    invariant 0 <= index and index == number - @trips_before(at)
+
     if index < period.trips(@shift) { return TripId { period: at, index } }
     index -= period.trips(@shift)
   }

@@ -107,8 +107,31 @@ fn Search.fit_with(self, change: Change) -> Fit? {
   longest_stop = @stops.max_by(stop => stop.timing.dwell) else panic("a route has stops")
   least = least_shift(periods, longest_stop.timing.dwell)
   var limit: Int = @max_shift + 1
-  for period in periods { limit = min(limit, period.shift_limit()) }
+  for at, period in periods {
+    invariant every shift: Int {
+      (shift < limit)
+        == (shift <= @max_shift and every i in 0..at { shift < periods[i].shift_limit() })
+    }
+
+    limit = min(limit, period.shift_limit())
+  }
+
   var shifts = SecondSet.of_range(least, limit)
+
+  // The sets of seconds say all that the booked routes do, so the rest only reasons about them.
+  prove every schedule: Schedule {
+    if change.gives(schedule.periods, @periods) {
+      schedule.periods == periods
+        and @allows(schedule)
+          == (least <= schedule.shift < limit
+            and every stop in @stops { stop.admits(change, schedule.shift) })
+    }
+  } by {
+    if change.gives(schedule.periods, @periods) {
+      prove schedule.periods == periods
+      has_room_is_exact(self, change, schedule, longest_stop.timing)
+    }
+  }
 
   // Once the shift is chosen, the bay at one stop has no effect on any other.
   for at, stop in @stops {
@@ -123,10 +146,14 @@ fn Search.fit_with(self, change: Change) -> Fit? {
 
   for shift in least..limit {
     if not shifts.has(shift) { continue }
-    return Fit {
-      schedule: Schedule { periods, shift },
-      calls: @stops.map(stop => stop.call(change, shift)),
+    schedule = Schedule { periods, shift }
+    calls = @stops.map(stop => stop.call(change, shift))
+    prove @allows(schedule)
+    prove every i, call in calls { @traffic.is_first_choice(call, @asked_stops[i], schedule) } by {
+      first_choice_is_exact(@stops[i], @asked_stops[i], @periods, @traffic, call, change, schedule)
     }
+
+    return Fit { schedule, calls }
   }
 
   none
@@ -153,6 +180,19 @@ pub fn Search.nearby_fit(self) -> (Change, Fit)? {
   // Taking one period at a time keeps its sets in the processor's cache.
   var best: (Change, Fit)? = none
   for at in 0..@periods.size {
+    invariant if best is some((change, fit)) {
+      change.period < at
+        and change.is_nearby(@periods)
+        and change.gives(fit.schedule.periods, @periods)
+        and @is_best(fit)
+    }
+
+    invariant every other: Change {
+      if other.period < at and other.is_nearby(@periods) and @has_room_with(other) {
+        best is some((change, _)) and not other.is_nearer(change, @periods)
+      }
+    }
+
     (change, fit) = @nearby_fit_in(at) else continue
     if best is some((earlier, _)) and @rank(earlier) <= @rank(change) { continue }
     best = (change, fit)
@@ -163,13 +203,36 @@ pub fn Search.nearby_fit(self) -> (Change, Fit)? {
 
 // The order in which one period's headways are tried.
 fn Search.rank(self, change: Change) -> Int {
+  proved require 0 <= change.period < @periods.size
+
   seconds = change.headway - @periods[change.period].headway
   if seconds > 0 { 2 * seconds - 1 } else { -2 * seconds }
 }
 
 fn Search.nearby_fit_in(self, period: Int) -> (Change, Fit)? {
+  proved require 0 <= period < @periods.size
+  claim never panics
+  claim if result is some((change, fit)) {
+    change.period == period
+      and change.is_nearby(@periods)
+      and change.gives(fit.schedule.periods, @periods)
+      and @is_best(fit)
+  }
+
+  claim every other: Change {
+    if other.period == period and other.is_nearby(@periods) and @has_room_with(other) {
+      result is some((change, _)) and not other.is_nearer(change, @periods)
+    }
+  }
+
   headway = @periods[period].headway
   for distance in 1..min(headway / 2, max_headway_change) + 1 {
+    invariant every other: Change {
+      if other.period == period and 0 < (other.headway - headway).abs() < distance {
+        not @has_room_with(other)
+      }
+    }
+
     if Headway.of(headway + distance) is some(longer) {
       change = Change { period, headway: longer }
       if @fit_with(change) is some(fit) { return (change, fit) }
@@ -184,6 +247,7 @@ fn Search.nearby_fit_in(self, period: Int) -> (Change, Fit)? {
 
 // Returns those of the shifts with which this stop has a bay that's free all day.
 fn StopChoices.served_shifts(self, change: Change, shifts: SecondSet) -> SecondSet {
+  proved require every bay in @bays { bay.has_period(change.period) }
   claim never panics
   claim every shift: Int {
     result.holds(shift) == (shifts.holds(shift) and @admits(change, shift))
@@ -196,6 +260,7 @@ fn StopChoices.served_shifts(self, change: Change, shifts: SecondSet) -> SecondS
 
 fn StopChoices.call(self, change: Change, shift: SecondOfDay) -> Call {
   proved require @admits(change, shift)
+  proved require every bay in @bays { bay.has_period(change.period) }
   claim never panics
   claim @is_first_choice(result, change, shift)
 

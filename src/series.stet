@@ -31,6 +31,10 @@ pub spec fn Overlap.is_between(self, mine: Series, other: Series) -> Bool {
   mine.occupies(0, @trip, @second) and other.occupies(@other_day, @other_trip, @second)
 }
 
+pub spec fn Series.avoids(self, other: Series) -> Bool {
+  every possible: Overlap { not possible.is_between(self, other) }
+}
+
 // Returns the first overlap of today's buses with the other series', whichever day's those are.
 pub fn Series.first_overlap(self, other: Series) -> Overlap? {
   claim if result is some(found) { found.is_between(self, other) }

@@ -189,7 +189,9 @@ pub data FirstCollision {
 
 // Whether this is when that bus leaves its first stop.
 pub spec fn is_departure(time: Text, schedule: Schedule, service_day: Int, trip: TripId) -> Bool {
-  second_of(time) is some(second) and schedule.leaves(trip, second - service_day * day)
+  schedule.periods.get(trip.period) is some(period)
+    and second_of(time)
+      == service_day * day + period.start + schedule.shift + trip.index * period.headway
 }
 
 pub spec fn FirstCollision.shows(self, refusal: Refusal) -> Bool {

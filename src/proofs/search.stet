@@ -20,3 +20,39 @@ spec fn StopChoices.is_first_choice(self, call: Call, change: Change, shift: Int
     and @bays.find_where(bay => bay.admits(change, shift)) is some(first)
     and call.bay == @bays[first].name
 }
+
+proof fn has_room_is_exact(search: Search, change: Change, schedule: Schedule, longest: Timing) {
+  require change.gives(schedule.periods, search.periods)
+  require every stop in search.stops { stop.timing.dwell <= longest.dwell }
+  require any stop in search.stops { stop.timing == longest }
+  claim search.traffic.has_room(search.asked_stops, schedule)
+    == (schedule.pattern(longest).avoids_itself()
+      and every stop in search.stops { stop.admits(change, schedule.shift) })
+
+  prove every stop in search.stops {
+    if schedule.pattern(longest).avoids_itself() { schedule.pattern(stop.timing).avoids_itself() }
+  } by {
+    pattern.a_shorter_stop_is_no_worse(schedule, stop.timing, longest)
+  }
+
+  prove every i, stop in search.stops {
+    stop.admits(change, schedule.shift) == any bay in search.asked_stops[i].bays {
+      search.traffic.is_free(stop.station, bay, schedule.pattern(stop.timing))
+    }
+  }
+}
+
+proof fn first_choice_is_exact(
+  choices: StopChoices,
+  stop: Stop,
+  periods: Periods,
+  traffic: Traffic,
+  call: Call,
+  change: Change,
+  schedule: Schedule,
+) {
+  require choices.stands_for(stop, periods, traffic), change.gives(schedule.periods, periods)
+  require choices.is_first_choice(call, change, schedule.shift)
+  require schedule.pattern(stop.timing).avoids_itself()
+  claim traffic.is_first_choice(call, stop, schedule)
+}
