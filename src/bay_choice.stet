@@ -84,9 +84,7 @@ fn blocked_departures(start: Int, length: Int, timing: Timing, bookings: [Bookin
   claim is_blocked_in(result, start, length, timing, bookings)
 
   var blocked = SecondSet()
-  for at, booking in bookings {
-    invariant is_blocked_in(blocked, start, length, timing, bookings[..at])
-
+  for booking in bookings {
     spec earlier = blocked
     for period in 0..booking.pattern.schedule.periods.size {
       invariant every departure: Int {

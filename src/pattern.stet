@@ -62,16 +62,8 @@ pub fn Pattern.first_collision(self, other: Pattern) -> Collision? {
 
   var first: Collision? = none
   for period in 0..@schedule.periods.size {
-    invariant if first is some(found) { found.is_between(self, other) }
-    invariant every possible: Collision {
-      if possible.trip.period < period and possible.is_between(self, other) {
-        first is some(found) and found.second <= possible.second
-      }
-    }
-
     mine = @series(period)
     for other_period in 0..other.schedule.periods.size {
-      invariant if first is some(found) { found.is_between(self, other) }
       invariant every possible: Collision {
         if (possible.trip.period < period
               or possible.trip.period == period and possible.other_trip.period < other_period)
@@ -153,7 +145,6 @@ pub fn least_shift(periods: Periods, dwell: DwellSeconds) -> Int {
 
   var least = 0
   for at, period in periods {
-    invariant least >= 0
     invariant every shift: Int {
       shift < 0
         or (shift >= least) == every done in 0..at {

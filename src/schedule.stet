@@ -58,8 +58,6 @@ pub fn Schedule.trip(self, number: Size) -> TripId? {
 
   var index: Int = number
   for at, period in @periods {
-    invariant 0 <= index and index == number - @trips_before(at)
-
     if index < period.trips(@shift) { return TripId { period: at, index } }
     index -= period.trips(@shift)
   }

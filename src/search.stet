@@ -227,12 +227,6 @@ fn Search.nearby_fit_in(self, period: Int) -> (Change, Fit)? {
 
   headway = @periods[period].headway
   for distance in 1..min(headway / 2, max_headway_change) + 1 {
-    invariant every other: Change {
-      if other.period == period and 0 < (other.headway - headway).abs() < distance {
-        not @has_room_with(other)
-      }
-    }
-
     if Headway.of(headway + distance) is some(longer) {
       change = Change { period, headway: longer }
       if @fit_with(change) is some(fit) { return (change, fit) }

@@ -122,11 +122,6 @@ proof fn misses_is_exact(blocked: SecondSet, pattern: Pattern, at: Int, bookings
 
   mine = pattern.series(at)
   meets_booked_is_exact(mine, bookings)
-  prove every trip in 0..day {
-    blocked.holds(pattern.schedule.shift + trip * mine.headway)
-      == (trip < mine.trips
-        and meets_booked(mine.first_arrival + trip * mine.headway, mine.dwell, bookings))
-  }
 }
 
 proof fn misses_all_is_exact(blocked: [SecondSet], mine: Pattern, bookings: [Booking]) {

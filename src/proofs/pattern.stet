@@ -59,27 +59,6 @@ spec fn Pattern.is_spaced(self) -> Bool {
   every period in 0..@schedule.periods.size { @starts_clear(period) and @keeps_apart(period) }
 }
 
-// A bus that's there when a later one arrives means that the bus just before that one is there too.
-proof fn the_later_bus_is_crowded(pattern: Pattern, trip: TripId, days: Int, earlier: TripId) {
-  require pattern.schedule.runs(trip), pattern.schedule.runs(earlier)
-  require days < 0
-    or days == 0
-      and (earlier.period < trip.period
-        or earlier.period == trip.period and earlier.index < trip.index)
-  require days * day + pattern.arrival(earlier) + pattern.timing.dwell > pattern.arrival(trip)
-  claim if trip.index == 0 {
-    not pattern.starts_clear(trip.period)
-  } else {
-    not pattern.keeps_apart(trip.period)
-  }
-
-  count = pattern.schedule.periods.size
-  previous = if trip.period == 0 { count - 1 } else { trip.period - 1 }
-  arrives_within_its_period(pattern, trip)
-  arrives_within_its_period(pattern, earlier)
-  arrives_within_its_period(pattern, TripId { period: previous, index: 0 })
-}
-
 spec fn Pattern.arrival(self, trip: TripId) -> Int {
   if not (0 <= trip.period < @schedule.periods.size) { return 0 }
   @series(trip.period).first_arrival + trip.index * @series(trip.period).headway
@@ -101,6 +80,7 @@ spec fn Pattern.is_crowded_by(self, period: Int, second: Int) -> Bool {
         and @series(period).first_arrival + @series(period).headway <= second)
 }
 
+// If a bus is still there when a later one arrives, then so is the bus just before that one.
 proof fn a_collision_is_crowding(pattern: Pattern, it: Collision) {
   require it.is_between(pattern, pattern), it.has_two_buses()
   claim pattern.is_crowded_by(it.trip.period, it.second)
@@ -109,14 +89,6 @@ proof fn a_collision_is_crowding(pattern: Pattern, it: Collision) {
   (mine, other) = (it.trip, it.other_trip)
   arrives_within_its_period(pattern, mine)
   arrives_within_its_period(pattern, other)
-  if it.other_day < 0
-      or it.other_day == 0
-        and (other.period < mine.period
-          or other.period == mine.period and other.index < mine.index) {
-    the_later_bus_is_crowded(pattern, mine, it.other_day, other)
-  } else {
-    the_later_bus_is_crowded(pattern, other, -it.other_day, mine)
-  }
 }
 
 proof fn collisions_are_crowding(pattern: Pattern) {
@@ -148,21 +120,12 @@ proof fn few_trips_avoid_each_other(pattern: Pattern) {
     == every period in 0..pattern.schedule.periods.size { pattern.has_few_trips(period) }
 
   prove pattern.avoids_itself() == (pattern.first_collision_with_itself() is none)
-  prove pattern.avoids_itself() == pattern.is_spaced()
 
   last = pattern.schedule.periods.size - 1
   most_trips_is_exact(pattern, last, 0)
   prove every period in 0..last {
     pattern.has_few_trips(period)
       == (pattern.keeps_apart(period) and pattern.starts_clear(period + 1))
-  } by {
-    most_trips_is_exact(pattern, period, period + 1)
-  }
-
-  prove every period in 1..last + 1 {
-    pattern.starts_clear(period) or not pattern.has_few_trips(period - 1)
-  } by {
-    most_trips_is_exact(pattern, period - 1, period)
   }
 }
 

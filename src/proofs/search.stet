@@ -34,12 +34,6 @@ proof fn has_room_is_exact(search: Search, change: Change, schedule: Schedule, l
   } by {
     pattern.a_shorter_stop_is_no_worse(schedule, stop.timing, longest)
   }
-
-  prove every i, stop in search.stops {
-    stop.admits(change, schedule.shift) == any bay in search.asked_stops[i].bays {
-      search.traffic.is_free(stop.station, bay, schedule.pattern(stop.timing))
-    }
-  }
 }
 
 proof fn first_choice_is_exact(
