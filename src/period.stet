@@ -22,7 +22,11 @@ pub type Periods = List<Period>
 pub fn Period.length(self) -> Int { @end - @start }
 
 // A shift has to be less than this, so that the period keeps a trip.
-pub fn Period.shift_limit(self) -> Int { min(@headway, @length()) }
+pub fn Period.shift_limit(self) -> Int {
+  claim every shift: Int { (shift < result) == (shift < @headway and @runs(shift, 0)) }
+
+  min(@headway, @length())
+}
 
 // The first bus leaves `shift` seconds after the period starts, and one follows every `headway`
 // until it ends.

@@ -46,6 +46,18 @@ pub data RouteBody {
 pub RouteBody is Json { null_is_none = false }
 
 pub fn RouteBody.request(self) -> RouteRequest {
+  claim if succeeds {
+    result.name == @name
+      and result.corridor == @corridor
+      and result.stops == @stops
+      and result.max_shift_seconds == @max_shift_seconds
+      and @asks_for(result.periods)
+  }
+
+  claim every periods: Periods {
+    if @asks_for(periods) { succeeds }
+  }
+
   periods = error.check_field(
     "periods",
     in_running_order(@listed_periods()),
@@ -86,6 +98,15 @@ spec fn ListedPeriod.describes(self, period: Period) -> Bool {
 
 spec fn are_listed(periods: Periods, listed: ListedPeriods) -> Bool {
   periods.size == listed.size and every i in 0..listed.size { listed[i].describes(periods[i]) }
+}
+
+spec fn RouteBody.asks_for(self, periods: Periods) -> Bool {
+  match (@periods, @from, @until, @headway_seconds) {
+    (some(listed), none, none, none) => are_listed(periods, listed)
+    (none, some(from), some(until), some(headway_seconds)) =>
+      periods.size == 1 and ListedPeriod { from, until, headway_seconds }.describes(periods[0])
+    else => false
+  }
 }
 
 // Each period begins the first time that its `from` comes round, once the one before has ended.
