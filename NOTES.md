@@ -33,6 +33,8 @@ None.
 - A route is changed by canceling it and booking again, and another planner may take the slot in between. Until it's canceled, it's in the way of its own replacement's preview.
 - Anyone who can reach the service may join, and read the corridors and timetables. A manager makes a planner by name alone, so they should check that the right person holds it.
 - If `MANAGER_NAME` names a manager at a start, whether just added or already there, every other manager becomes a plain member before any request is served. Their routes stay booked. If it's unset, or names a member who isn't a manager, or the account can't be made, nobody's role changes.
+- A retry of a booking that was made before routes had periods gets its first reply, and so no `periods`.
+- A period takes only `from`, `until` and `headway_seconds`, so one that's sent back from a timetable gets 400 if it still has its `trip_count`.
 - A replaced manager who is then made a planner gets 409 `role_lowered` for a retry of a booking that they made as manager, and nothing is booked again.
 - Changing a password keeps the member's role and routes. A wrong old password, or a new one that joining would refuse or that's the same as the old one, changes nothing. Two passwords that differ only in how their accents are encoded are the same, as they are when logging in.
 - A manager can do all that a planner can. Someone who stops being a planner can't cancel their routes, which stay booked.

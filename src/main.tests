@@ -453,6 +453,7 @@ test "there are 1 to 12 periods within 24 hours, in place of the old fields" {
       (periods_json("r", one, `,"headway_seconds":null`), "headway_seconds"),
       (periods_json("r", ["05:00-09:00/300", "24:00-01:00/300"]), "periods[1].from"),
       (periods_json("r", ["05:00-09:00/0"]), "periods[0].headway_seconds"),
+      (periods_json("r", one).replace("300", `300,"trip_count":48`), "periods[0].trip_count"),
       (h13().replace(`"headway_seconds":300,`, ""), "headway_seconds"),
       (h13().replace(`"from":"05:00",`, ""), "from"),
       (h13().replace(`"until":"23:00",`, ""), "until"),
