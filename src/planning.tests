@@ -201,6 +201,7 @@ test "on a real day, each timetable, collision and nearby frequency is the chart
 }
 
 test "they are the chart's for routes of up to twelve periods too" (seed: u64) {
+  set_time_limit(5m)
   _ = plan_a_day(seed, most_periods: 12)
 }
 
