@@ -33,6 +33,10 @@ pub type Stations = List<Station>
 // One direction of travel.
 pub data Corridor is Json { stations: Stations }
 
+pub fn Corridor.has_bay(self, station: Str, bay: Name) -> Bool {
+  @stations.any(it => it.name == station and it.bays.has(bay))
+}
+
 // A route may start at any station, and so the longest one sets this range.
 pub type TripSecond = Int where -3_600 <= it <= 100 * (86_400 + 3_600)
 

@@ -13,6 +13,10 @@ pub data Route { planner: Text, corridor: Name, schedule: Schedule, calls: List<
 
 pub spec fn Route.stations(self) -> [Name] { @calls.map(call => call.station) }
 
+pub fn Route.uses_bay(self, station: Str, bay: Str) -> Bool {
+  @calls.any(call => call.station == station and call.bay == bay)
+}
+
 // Whether the route uses the corridor's bays, running times and stopping times.
 pub spec fn Route.keeps_to(self, corridor: Corridor) -> Bool {
   corridor.has_in_order(@stations()) and every i, call in @calls {
