@@ -67,3 +67,41 @@ fn BayRename.renamed_route(self, take route: Route) -> Route {
   route.calls[at].bay = @new_name
   route
 }
+
+// Whether a change renamed a bay that a route uses, everywhere, to a name that its station didn't
+// have, and did nothing else.
+pub fn is_whole_rename(before: State, after: State) -> Bool {
+  rename = first_changed_bay(before, after) else return false
+  not rename.is_name_taken(before)
+    and rename.explains_routes(before, after)
+    and rename.explains_corridors(before, after)
+}
+
+fn first_changed_bay(before: State, after: State) -> BayRename? {
+  for row in before.routes.all() {
+    route = after.routes.get(row.key()) else continue
+    for i, call in row.value().calls {
+      if route.calls.get(i) is some(new_call) and new_call.bay != call.bay {
+        return BayRename { station: call.station, bay: call.bay, new_name: new_call.bay }
+      }
+    }
+  }
+
+  none
+}
+
+fn BayRename.explains_routes(self, before: State, after: State) -> Bool {
+  for row in before.routes.all() {
+    if after.routes.get(row.key()) != some(@renamed_route(row.value())) { return false }
+  }
+
+  after.routes.all().keys().all(name => before.routes.has(name))
+}
+
+fn BayRename.explains_corridors(self, before: State, after: State) -> Bool {
+  for row in before.corridors.all() {
+    if after.corridors.get(row.key()) != some(@renamed_corridor(row.value())) { return false }
+  }
+
+  after.corridors.all().keys().all(name => before.corridors.has(name))
+}

@@ -2,6 +2,7 @@
 import server/saved_state { Tx }
 import server/store
 import ./access { manager_role }
+import ./bay_rename { is_whole_rename }
 import ./corridor { Corridor }
 import ./route { Meeting, Route }
 
@@ -123,7 +124,14 @@ pub State is saved_state.Stored {
     // A new table won't compile until it's listed here.
     State { corridors, routes, revision: _ } = after
 
-    tx.guard_rule("two buses never share a bay", new_routes_are_clear(before, after))
+    none_edited = routes.all_changes(
+      before.routes,
+      (_, old_route, new_route) => old_route is none or new_route is none,
+    )
+    is_rename = not none_edited and is_whole_rename(before, after)
+
+    // A rename brings no buses together, and may edit too many routes to check each one again.
+    tx.guard_rule("two buses never share a bay", is_rename or new_routes_are_clear(before, after))
 
     new_routes_follow = routes.all_changes(before.routes, (_, _, new_route) => {
       route = new_route else return true
@@ -139,18 +147,15 @@ pub State is saved_state.Stored {
       new_routes_follow and none_stranded,
     )
 
-    none_edited = routes.all_changes(
-      before.routes,
-      (_, old_route, new_route) => old_route is none or new_route is none,
-    )
-    kept_none_edited = tx.keeps_rule("a booked route is never edited", none_edited)
-    proved require kept_none_edited
+    kept_only_renamed =
+      tx.keeps_rule("a booked route is only edited by renaming a bay", none_edited or is_rename)
+    proved require kept_only_renamed
 
     is_permitted = routes.all_changes(before.routes, (_, old_route, new_route) => {
       match (old_route, new_route) {
         (none, some(route)) => access.may_book(tx, route)
         (some(route), none) => access.may_cancel(tx, route)
-        else => false
+        else => is_rename  // That changes a corridor, so only a manager does it.
       }
     })
 

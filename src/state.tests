@@ -1,5 +1,6 @@
 // These tests break each rule in `State.rules` on purpose. The HTTP routes never do, so nothing
 // else would notice if a rule were weakened or removed.
+import ./bay_rename { BayRename }
 import ./samples { all_day_route, short_corridor }
 
 // Returns the rule that stops this user from making the edit, or "" if none does.
@@ -45,6 +46,7 @@ fn rule_against_booking(route: Route, user: Str = "ann", role: Int = 1) -> Text 
 
 const apart = "two buses never share a bay"
 const on_corridor = "a route keeps to its corridor's bays and times"
+const only_renamed = "a booked route is only edited by renaming a bay"
 const permitted = "a route is only booked by its planner, or canceled by them or a manager"
 
 test "two buses never share a bay" {
@@ -72,11 +74,70 @@ test "a route keeps to its corridor's bays and times" {
     == on_corridor
 }
 
-test "a booked route is never edited, by its planner or a manager" {
+test "a booked route isn't moved to another bay, by its planner or a manager" {
   (user, role) = each(("ann", 1), ("marta", 2))
   route = all_day_route(300, 0, ["2", "2"])
   expect broken_rule(with_one_route(), user, role, state => state.routes.put("b1", route))
-    == "a booked route is never edited"
+    == only_renamed
+}
+
+// A second corridor has the same bays, and its route b2 uses bay 1 half a minute after b1.
+fn with_shared_bays() -> State {
+  var state = with_one_route()
+  state.corridors.put("twin", short_corridor())
+  state.routes.put("b2", Route { ..all_day_route(300, 30, ["1", "1"]), corridor: "twin" })
+  state
+}
+
+fn rename_first_bay(edit state: State) {
+  BayRename { station: "a", bay: "1", new_name: "north" }.apply(edit state, "short") catch e {
+    panic("the rename was refused: {e}")
+  }
+}
+
+test "only a manager renames a bay" {
+  expect broken_rule(with_shared_bays(), "marta", 2, state => rename_first_bay(edit state)) == ""
+  expect broken_rule(with_shared_bays(), "ann", 1, state => rename_first_bay(edit state))
+    == "only a manager changes a corridor"
+}
+
+test "a rename leaves no corridor or route behind, and does nothing else" {
+  slip = each(0..7)
+  rule = broken_rule(with_shared_bays(), "marta", 2, state => {
+    rename_first_bay(edit state)
+    match slip {
+      0 => {
+        state.corridors.put("twin", short_corridor())
+        state.routes.put("b2", Route { ..all_day_route(300, 30, ["1", "1"]), corridor: "twin" })
+      }
+      1 => _ = state.routes.update("b2", route => { route.calls[0].bay = "2" })
+      2 => _ = state.routes.update("b2", route => { route.schedule.shift = 31 })
+      3 => _ = state.routes.update("b2", route => { route.planner = "marta" })
+      4 => state.routes.remove("b2")
+      5 => state.routes.put("b3", Route { ..all_day_route(300, 0, ["2", "2"]), planner: "marta" })
+      else => state.corridors.put("new", short_corridor())
+    }
+  })
+
+  expect rule == only_renamed
+}
+
+test "a rename can't give a bay the name of another corridor's bay" {
+  var before = with_one_route(), other = short_corridor(), renamed = short_corridor()
+  other.stations[0].bays = ["north"]
+  renamed.stations[0].bays = ["north", "2"]
+  before.corridors.put("other", other)
+  is_in_use = each(false, true)
+  if is_in_use {
+    before.routes.put("b2", Route { ..all_day_route(300, 0, ["north", "2"]), corridor: "other" })
+  }
+
+  rule = broken_rule(before, "marta", 2, state => {
+    state.corridors.put("short", renamed)
+    state.routes.put("b1", all_day_route(300, 0, ["north", "1"]))
+  })
+
+  expect rule == if is_in_use { apart } else { only_renamed }
 }
 
 test "a route is only booked by its planner, or canceled by them or a manager" {
