@@ -4,6 +4,7 @@ import json { Json }
 import server/http { Request, Response, SignedIn }
 import server/verbs { Verbs }
 import ./access { Manager }
+import ./bay_rename { BayRename }
 import ./corridor { Corridor, Name }
 import ./paging { Wanted }
 import ./state { database, State }
@@ -15,6 +16,7 @@ pub fn add_routes(edit router: http.Router<Text>) {
   // allow(mass-assignment): a manager supplies every field of a corridor.
   router.write("PUT /corridors/:name", save)
   router.write("DELETE /corridors/:name", remove)
+  router.write("POST /corridors/:name/rename-bay", rename_bay)
 }
 
 data CorridorNames { corridors: List<Text>, next: Text? }
@@ -45,6 +47,13 @@ fn remove(caller: Manager, request: Request, name: Name) -> Response {
     if not state.corridors.has(name) { fail error.not_found() }
     state.corridors.remove(name)
     refusal_if_stranding(state, name) else http.empty(204)
+  })
+}
+
+fn rename_bay(caller: Manager, request: Request, name: Name, rename: BayRename) -> Response {
+  database.write(request, caller, (state, _) => {
+    rename.apply(edit state, name)
+    http.json_of(200, state.corridors.get(name) else panic("a rename removes no corridor"))
   })
 }
 

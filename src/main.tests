@@ -779,6 +779,151 @@ test "if a corridor changes as a route is booked, the route has its new times or
   })
 }
 
+// The corridor from a to b, with these bays at a, and x and y at b.
+fn with_bays_at_a(bays: Str) -> Text {
+  a_to_b
+    .replace(`["x"],"run_seconds":0`, bays + `,"run_seconds":0`)
+    .replace(`["x"],"run_seconds":120`, `["x","y"],"run_seconds":120`)
+}
+
+fn every_five_minutes(name: Str, corridor: Str = "c", max_shift: Int = 86_399) -> Text {
+  route_json(name, stops: ["a", "b"], max_shift: max_shift, corridor: corridor)
+}
+
+// Both of c's stations have the bays x and y, and Ann's route "one" uses x at both.
+fn with_x_in_use(scene: fn(TestClient, TestClient)) {
+  with_a_to_b((marta, ann) => {
+    expect marta.put("/corridors/c", with_bays_at_a(`["x","y"]`)).status() == 200
+    expect shift_and_bays(ann.post("/routes", every_five_minutes("one"))) == "0 x x"
+    scene(marta, ann)
+  })
+}
+
+fn shift_and_bays(timetable: Reply) -> Text {
+  (at_a, at_b) = (timetable.text_at("stops.0.bay"), timetable.text_at("stops.1.bay"))
+  "{timetable.int_at("shift_seconds")} {at_a} {at_b}"
+}
+
+fn rename_json(bay: Str = "x", new_name: Str = "north", station: Str = "a") -> Text {
+  json.object().put("station", station).put("bay", bay).put("new_name", new_name).finish()
+}
+
+fn rename(client: TestClient, bay: Str = "x", new_name: Str = "north") -> Reply {
+  client.post("/corridors/c/rename-bay", rename_json(bay, new_name))
+}
+
+// A reply's body, as it should be once x at a is called north.
+fn with_north(body: Str) -> Text {
+  body.replace(`"station":"a","bay":"x"`, `"station":"a","bay":"north"`)
+}
+
+test "a renamed bay keeps its place and its routes, even after a crash" {
+  with_x_in_use((marta, ann) => {
+    booked = ann.get("/routes/one").body
+    reply = rename(marta)
+    expect reply.status() == 200 and reply.body == with_bays_at_a(`["north","y"]`)
+    for _ in 0..2 {
+      expect ann.get("/corridors/c").body == reply.body
+      one = ann.get("/routes/one")
+      expect shift_and_bays(one) == "0 north x" and one.int_at("trip_count") == 216
+      expect one.body == with_north(booked)
+      expect ann.get("/routes/one/trips?from=215").json_at("trips.0.stops.0")
+        == `{"station":"a","bay":"north","arrives":"22:54:30","departs":"22:55:00"}`
+      kill()
+      start([])
+    }
+  })
+}
+
+test "later bookings, previews and collisions show a bay's new name" {
+  with_x_in_use((marta, ann) => {
+    _ = rename(marta)
+    expect shift_and_bays(ann.post("/routes", every_five_minutes("two"))) == "0 y y"
+    expect shift_and_bays(ann.post("/previews", every_five_minutes("three"))) == "30 north x"
+    refused = ann.post("/previews", every_five_minutes("three", max_shift: 0))
+    expect refused.status() == 409
+    expect refused.json_at("collision")
+      == `{"station":"a","bay":"north","at":"04:59:30",`
+        + `"trip":"05:00:00","other_route":"one","other_trip":"05:00:00"}`
+  })
+}
+
+test "a rename leaves a route its shift, its periods and its planner" {
+  with_x_in_use((marta, ann) => {
+    two = ann.post("/routes", every_five_minutes("two"))
+    booked = ann.post("/routes", periods_json("peak", ["06:00-09:00/300", "16:00-19:00/600"]))
+    expect shift_and_bays(booked) == "30 x x"
+    _ = rename(marta)
+
+    peak = ann.get("/routes/peak")
+    expect shift_and_bays(peak) == "30 north x" and of_periods(peak, "trip_count") == [36, 18]
+    expect ann.get("/routes/peak/trips?from=36").json_at("trips.0.stops.0")
+      == `{"station":"a","bay":"north","arrives":"16:00:00","departs":"16:00:30"}`
+    expect ann.get("/routes/two").body == two.body
+    expect planner("bob").delete("/routes/peak").status() == 403
+    expect ann.delete("/routes/peak").status() == 204
+  })
+}
+
+test "a bay's old name is free, so two bays can swap names" {
+  with_x_in_use((marta, ann) => {
+    _ = ann.post("/routes", every_five_minutes("two"))
+    for (bay, new_name) in [("x", "spare"), ("y", "x"), ("spare", "y")] {
+      expect rename(marta, bay, new_name).status() == 200
+    }
+
+    expect ann.get("/corridors/c").body == with_bays_at_a(`["y","x"]`)
+    expect shift_and_bays(ann.get("/routes/one")) == "0 y x"
+    expect shift_and_bays(ann.get("/routes/two")) == "0 x y"
+  })
+}
+
+test "a rename that's refused changes nothing" {
+  with_x_in_use((marta, ann) => {
+    before = (ann.get("/corridors/c").body, ann.get("/routes/one").body)
+    expect marta.post("/corridors/nowhere/rename-bay", rename_json()).status() == 404
+    for (body, field) in [
+      (rename_json(station: "d"), "station"),
+      (rename_json(bay: "z"), "bay"),
+      (rename_json(new_name: "y"), "new_name"),
+      (rename_json(new_name: "x"), "new_name"),
+      (rename_json(new_name: "North"), "new_name"),
+    ] {
+      reply = marta.post("/corridors/c/rename-bay", body)
+      expect reply.status() == 400 and reply.text_at("field") == field
+    }
+
+    expect rename(ann).status() == 403 and rename(anonymous()).status() == 401
+    expect (ann.get("/corridors/c").body, ann.get("/routes/one").body) == before
+  })
+}
+
+test "saving a corridor doesn't rename a bay that's in use" {
+  with_x_in_use((marta, _) => {
+    renamed = rename(marta)
+    undone = marta.put("/corridors/c", with_bays_at_a(`["x","y"]`))
+    expect undone.status() == 409 and undone.text_at("error") == "in_use"
+    expect undone.json_at("routes") == `["one"]`
+    expect marta.put("/corridors/c", renamed.body).status() == 200
+  })
+}
+
+test "a bay that corridors share is still one bay after a rename" {
+  with_x_in_use((marta, ann) => {
+    _ = marta.put("/corridors/branch", with_bays_at_a(`["x"]`))
+    _ = marta.put("/corridors/back", with_bays_at_a(`["south"]`))
+    expect shift_and_bays(ann.post("/routes", every_five_minutes("two", "branch"))) == "30 x x"
+    expect rename(marta, new_name: "south").text_at("field") == "new_name"
+    expect rename(marta, bay: "south").text_at("field") == "bay"
+
+    expect rename(marta).status() == 200
+    expect ann.get("/corridors/branch").body == with_bays_at_a(`["north"]`)
+    expect shift_and_bays(ann.get("/routes/two")) == "30 north x"
+    expect shift_and_bays(ann.post("/routes", every_five_minutes("three", "branch")))
+      == "60 north x"
+  })
+}
+
 fn restart_naming(name: Str) {
   start(["MANAGER_NAME={name}", "MANAGER_PASSWORD={name} password"])
 }
@@ -993,13 +1138,14 @@ fn set_up_customer(name: Str) -> Customer {
   _ = marta.put("/corridors/c", a_to_b)
   peaks = periods_json("{name.lower_ascii()}-3", ["06:00-09:00/300", "16:00-19:00/300"])
   for path in ["/previews", "/routes"] { _ = owner.post(path, peaks) }
+  for (bay, new_name) in [("x", "north"), ("north", "x")] { _ = rename(marta, bay, new_name) }
   _ = marta.put("/corridors/spare", caracas)
   _ = marta.delete("/corridors/spare")
   _ = marta.delete("/planners/{name}-member")
   Customer {
     people: [owner, member],
     staff: [marta],
-    staff_only: ["PUT DELETE /corridors/:name", "/planners/*"],
+    staff_only: ["PUT DELETE /corridors/:name", "/corridors/:name/rename-bay", "/planners/*"],
     refused: [(member, "POST DELETE /routes/*"), (member, "/previews")],
   }
 }
