@@ -48,6 +48,11 @@ pub fn Chart.cancel(edit self, route: Int) {
   }
 }
 
+// A new sign leaves the same buses in the bay.
+pub fn Chart.rename(edit self, station: Str, bay: Str, new_name: Str) {
+  if @rows.swap_remove((station, bay)) is some(row) { @rows[(station, new_name)] = row }
+}
+
 pub fn Chart.occupant(self, station: Str, bay: Str, second: Int) -> Occupant? {
   (try @rows.get((station, bay)))[second.floor_mod(day)]
 }

@@ -540,7 +540,7 @@ test "a key is only used up by a booking that succeeds, and is remembered after 
 }
 
 type Layout = same | slower | crowded | reversed | without_b
-type Write = book | fill_bays | cancel | save(Layout) | remove_corridor
+type Write = book | fill_bays | cancel | save(Layout) | remove_corridor | rename | rename_back
 type Writes = List<Write> where it.size <= 6
 
 fn corridor_json(layout: Layout) -> Text {
@@ -561,6 +561,8 @@ fn request_for(write: Write, marta: TestClient, ann: TestClient) -> scenarios.Ca
     :cancel => ann.new_request("DELETE", "/routes/h13", "")
     :save(layout) => marta.new_request("PUT", "/corridors/c", corridor_json(layout))
     :remove_corridor => marta.new_request("DELETE", "/corridors/c", "")
+    :rename => marta.new_request("POST", "/corridors/c/rename-bay", rename_json("x", "north"))
+    :rename_back => marta.new_request("POST", "/corridors/c/rename-bay", rename_json("north", "x"))
   }
 }
 
@@ -921,6 +923,62 @@ test "a bay that corridors share is still one bay after a rename" {
     expect shift_and_bays(ann.get("/routes/two")) == "30 north x"
     expect shift_and_bays(ann.post("/routes", every_five_minutes("three", "branch")))
       == "60 north x"
+  })
+}
+
+test "whatever fails, a rename happens whole or not at all, and a retry finishes it" {
+  with_x_in_use((marta, ann) => {
+    _ = marta.put("/corridors/branch", with_bays_at_a(`["x"]`))
+    _ = ann.post("/routes", every_five_minutes("two", "branch"))
+    paths = ["/corridors/c", "/corridors/branch", "/routes"]
+    before = paths.map(path => ann.get(path).body)
+    renamed = [with_bays_at_a(`["north","y"]`), with_bays_at_a(`["north"]`), with_north(before[2])]
+
+    reply = simulate(() => rename(with_key(marta, "k1")))
+    after = paths.map(path => ann.get(path).body)
+    expect after == renamed or after == before and reply.end is not :status(200)
+
+    expect rename(with_key(marta, "k1")).body == renamed[0]
+    expect paths.map(path => ann.get(path).body) == renamed
+  })
+}
+
+test "a route that's booked during a rename ends up with the new name, in a slot of its own" {
+  with_x_in_use((marta, ann) => {
+    _ = marta.put("/corridors/branch", with_bays_at_a(`["x"]`))
+    (renamed, booked) = simulate(
+      only: [],
+      () => tasks.all(
+        () => rename(marta),
+        () => ann.post("/routes", every_five_minutes("two", "branch")),
+      ),
+    )
+
+    expect (renamed.status(), booked.status()) == (200, 201)
+    two = ann.get("/routes/two")
+    expect shift_and_bays(two) == "30 north x" and two.body == with_north(booked.body)
+  })
+}
+
+test "of two bays that are given one name at the same time, just one gets it" {
+  with_x_in_use((marta, ann) => {
+    _ = ann.post("/routes", every_five_minutes("two"))
+    bays = ["x", "y"]
+    replies = simulate(only: [], () => tasks.map_index(2, i => rename(marta, bays[i])))
+    expect replies.map(reply => reply.status()).sorted() == [200, 400]
+    for i, route in ["one", "two"] {
+      expect ann.get("/routes/{route}").text_at("stops.0.bay")
+        == if replies[i].status() == 200 { "north" } else { bays[i] }
+    }
+  })
+}
+
+test "a booking that's retried after a rename gets its first reply, with the old name" {
+  with_a_to_b((marta, ann) => {
+    first = with_key(ann, "k1").post("/routes", h13())
+    expect rename(marta).status() == 200
+    expect with_key(ann, "k1").post("/routes", h13()).body == first.body
+    expect shift_and_bays(ann.get("/routes/h13")) == "0 north x"
   })
 }
 

@@ -2,6 +2,7 @@
 // replies with a chart of every second.
 import random
 import time
+import ./bay_rename { BayRename }
 import ./chart { visits_of, Chart, Visit }
 import ./model { ModelFit, ModelPeriod, ModelRequest, ModelStation }
 import ./pattern { day }
@@ -153,10 +154,11 @@ fn expect_nearby(shown: Timetable?, booked: Chart, visits: [Visit], request: Mod
 
 type Seen = unshifted | shifted | offer | no_offer | own_bus | other_corridor | other_day
 
-// Plans and cancels routes, checks each reply, and returns the kinds of reply that there were.
+// Plans and cancels routes, renames a bay, checks each reply, and returns the kinds of reply that
+// there were.
 fn plan_a_day(seed: u64, most_periods: Int) -> Set<Seen> {
   var rng = random.new(seed), state = State(), booked = Chart {}, seen = Set<Seen>()
-  corridors = List.filled_by(3, _ => draw_corridor(edit rng))
+  var corridors = List.filled_by(3, _ => draw_corridor(edit rng))
   for i, stations in corridors { state.corridors.put("c{i}", samples.corridor_of(stations)) }
 
   for number in 0..12 {
@@ -182,6 +184,19 @@ fn plan_a_day(seed: u64, most_periods: Int) -> Set<Seen> {
         match state.routes.get(collision.other_route) {
           none => seen.add(:own_bus)
           some(other) => if other.corridor != asked.corridor { seen.add(:other_corridor) }
+        }
+      }
+    }
+
+    if number == 5 {
+      signed = copy corridors[0][1].name
+      BayRename { station: signed, bay: "x", new_name: "north" }.apply(edit state, "c0")
+      booked.rename(signed, "x", "north")
+      for edit stations in corridors {
+        for edit station in stations {
+          if station.name == signed {
+            station.bays = station.bays.map(it => it.replace("x", "north"))
+          }
         }
       }
     }
