@@ -16,7 +16,11 @@ pub fn add_routes(edit router: http.Router<Text>) {
   // allow(mass-assignment): a manager supplies every field of a corridor.
   router.write("PUT /corridors/:name", save)
   router.write("DELETE /corridors/:name", remove)
-  router.write("POST /corridors/:name/rename-bay", rename_bay)
+
+  // Every corridor and every route may share the bay.
+  router.with(http.Options { cpu: 20s, memory: 1 << 30 }, group => {
+    group.write("POST /corridors/:name/rename-bay", rename_bay)
+  })
 }
 
 data CorridorNames { corridors: List<Text>, next: Text? }

@@ -38,7 +38,9 @@ fn main() {
 
   // Check the settings first, since opening the data may upgrade it, and that can't be undone.
   http_config.validate(host)
-  with saved_state.Store = database.open() {
+
+  // A rename may rewrite every corridor and route in one change, which is up to 80 MB.
+  with saved_state.Store = database.open(saved_state.Options { max_change_bytes: 128 << 20 }) {
     accounts.appoint_manager()
     cores.each(config.core_count(port), _ => {
       http.serve(

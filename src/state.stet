@@ -103,11 +103,14 @@ pub fn State.stranded_routes(self, corridor_name: Text) -> List<Text> {
 
   corridor = @corridors.get(corridor_name)
   var names = List<Text>()
-  for row in @routes.all() {
-    route = row.value()
-    if route.corridor == corridor_name and not (corridor is some(found) and route.follows(found)) {
-      names.push(row.key())
-    }
+
+  // A rename may ask this of every corridor, so it doesn't copy the routes.
+  for name in @routes.all().keys() {
+    is_stranded = @routes.read(name, route => {
+      route.corridor == corridor_name and not (corridor is some(found) and route.follows(found))
+    })
+
+    if is_stranded == true { names.push(name) }
   }
 
   names
