@@ -33,7 +33,9 @@ pub type Stations = List<Station>
 // One direction of travel.
 pub data Corridor is Json { stations: Stations }
 
-pub fn Corridor.has_bay(self, station: Str, bay: Name) -> Bool {
+pub fn Corridor.has_bay(self, station: Name, bay: Name) -> Bool {
+  claim result == @bays_at(station).has(bay)
+
   @stations.any(it => it.name == station and it.bays.has(bay))
 }
 

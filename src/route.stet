@@ -13,7 +13,7 @@ pub data Route { planner: Text, corridor: Name, schedule: Schedule, calls: List<
 
 pub spec fn Route.stations(self) -> [Name] { @calls.map(call => call.station) }
 
-pub fn Route.uses_bay(self, station: Str, bay: Str) -> Bool {
+pub fn Route.uses_bay(self, station: Name, bay: Name) -> Bool {
   @calls.any(call => call.station == station and call.bay == bay)
 }
 

@@ -23,7 +23,7 @@ pub fn State.new() -> State { State {} }
 pub const database = saved_state.Database<State>.new()
 
 // No two buses, of one route or of two, are ever in one bay in the same second.
-spec fn State.keeps_buses_apart(self) -> Bool {
+pub spec fn State.keeps_buses_apart(self) -> Bool {
   every name: Text {
     every other_name: Text {
       if @routes.row(name) is some(route) and @routes.row(other_name) is some(other) {
