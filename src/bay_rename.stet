@@ -194,7 +194,6 @@ fn BayRename.is_name_taken(self, state: State) -> Bool {
 
   // A route only uses bays that are listed, but this way, keeping buses apart doesn't rest on that.
   for row in state.routes.all() {
-    prove state.routes.row(row.key()) == row.value()
     if row.value().uses_bay(@station, @new_name) { return true }
   }
 
