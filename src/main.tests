@@ -982,6 +982,58 @@ test "a booking that's retried after a rename gets its first reply, with the old
   })
 }
 
+fn a_to_e(bays_at_a: Str = `["x"]`) -> Text {
+  a_to_b.replace(`"b"`, `"e"`).replace(`["x"],"run_seconds":0`, bays_at_a + `,"run_seconds":0`)
+}
+
+// The corridors c and d share x at a, where Ann's route "one" stops. It passes the scene Marta, Ann
+// and the planner Bob.
+fn with_shared_x(scene: fn(TestClient, TestClient, TestClient)) {
+  with_a_to_b((marta, ann) => {
+    expect marta.put("/corridors/d", a_to_e()).status() == 201
+    expect shift_and_bays(ann.post("/routes", every_five_minutes("one"))) == "0 x x"
+    scene(marta, ann, planner("bob"))
+  })
+}
+
+fn two_on_d() -> Text { route_json("two", stops: ["a", "e"], corridor: "d") }
+
+fn expect_renamed(reply: Reply, station: Str, bay: Str) {
+  expect reply.status() == 409 and reply.text_at("error") == "renamed"
+  expect reply.text_at("station") == station and reply.text_at("bay") == bay
+}
+
+test "an old copy of a corridor doesn't split a renamed bay, even after a crash" {
+  with_shared_x((marta, _, bob) => {
+    expect rename(marta).status() == 200
+    power_loss()
+    start([])
+    for name in ["d", "f"] {
+      expect_renamed(marta.put("/corridors/{name}", a_to_e()), "a", "x")
+    }
+
+    expect marta.get("/corridors/f").status() == 404
+
+    in_use = marta.put("/corridors/c", a_to_b)
+    expect in_use.status() == 409 and in_use.text_at("error") == "in_use"
+    expect in_use.json_at("routes") == `["one"]`
+
+    expect marta.put("/corridors/d", marta.get("/corridors/d").body).status() == 200
+    expect shift_and_bays(bob.post("/routes", two_on_d())) == "30 north x"
+  })
+}
+
+test "a name stays retired until a rename gives it to a bay again" {
+  with_shared_x((marta, _, bob) => {
+    expect rename(marta).status() == 200 and rename(marta, "north", "south").status() == 200
+    expect_renamed(marta.put("/corridors/d", a_to_e(`["south","north","x"]`)), "a", "north")
+    expect marta.put("/corridors/d", a_to_e(`["south","spare"]`)).status() == 200
+    expect marta.post("/corridors/d/rename-bay", rename_json("spare", "x")).status() == 200
+    expect marta.put("/corridors/c", a_to_e(`["south","x"]`).replace(`"e"`, `"b"`)).status() == 200
+    expect shift_and_bays(bob.post("/routes", two_on_d())) == "0 x x"
+  })
+}
+
 fn restart_naming(name: Str) {
   start(["MANAGER_NAME={name}", "MANAGER_PASSWORD={name} password"])
 }
