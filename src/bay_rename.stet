@@ -1,5 +1,6 @@
 // A bay's change of name. Corridors that list the same station and bay share that bay, so it's
 // renamed in all of them at once. If it had two names, the clash check would take it for two bays.
+// So its old name is also retired, or an old copy of a corridor could bring that back.
 part proofs/bay_rename
 
 import error
@@ -55,6 +56,14 @@ spec fn BayRename.turns_routes(self, before: State, after: State) -> Bool {
   }
 }
 
+spec fn BayRename.turns_retired_names(self, before: State, after: State) -> Bool {
+  every key: (Text, Text) {
+    (after.retired_names.row(key) is not none)
+      == (key != (@station, @new_name)
+        and (key == (@station, @bay) or before.retired_names.row(key) is not none))
+  }
+}
+
 spec fn BayRename.has_free_name(self, state: State) -> Bool {
   every name: Text {
     not (state.corridors.row(name) is some(it) and it.bays_at(@station).has(@new_name))
@@ -66,9 +75,13 @@ spec fn BayRename.has_free_name(self, state: State) -> Bool {
 }
 
 // Whether the bay has been given a name that its station didn't have, wherever it appears, and
-// every corridor and route is otherwise as it was.
+// every corridor and route is otherwise as it was. Its old name is now retired, its new one isn't,
+// and every other is as it was.
 pub spec fn BayRename.turns(self, before: State, after: State) -> Bool {
-  @has_free_name(before) and @turns_corridors(before, after) and @turns_routes(before, after)
+  @has_free_name(before)
+    and @turns_corridors(before, after)
+    and @turns_routes(before, after)
+    and @turns_retired_names(before, after)
 }
 
 // My route is still booked, and each of its buses is at each stop in just the same seconds.
@@ -143,6 +156,8 @@ pub fn BayRename.apply(self, edit state: State, corridor_name: Name) {
 
   @rename_in_corridors(edit state)
   @rename_in_routes(edit state)
+  state.retired_names.put((@station, @bay), ())
+  state.retired_names.remove((@station, @new_name))
 }
 
 fn BayRename.rename_in_corridors(self, edit state: State) {
@@ -224,10 +239,11 @@ fn BayRename.renamed_route(self, take route: Route) -> Route {
   route
 }
 
-// Whether a change renamed a bay that a route uses, everywhere, to a name that its station didn't
-// have, and did nothing else.
+// Whether a change renamed a bay everywhere, to a name that its station didn't have, retired the
+// old one, and did nothing else.
 pub fn is_whole_rename(before: State, after: State) -> Bool {
-  claim result == (edits_a_route(before, after) and any it: BayRename { it.turns(before, after) })
+  claim result
+    == (edits_a_corridor(before, after) and any it: BayRename { it.turns(before, after) })
 
   // No two buses are brought together.
   claim if result and before.keeps_buses_apart() { after.keeps_buses_apart() }
@@ -236,27 +252,43 @@ pub fn is_whole_rename(before: State, after: State) -> Bool {
   is_whole = not rename.is_name_taken(before)
     and rename.explains_routes(before, after)
     and rename.explains_corridors(before, after)
+    and rename.explains_retired_names(before, after)
   proof a_rename_keeps_buses_apart(rename, before, after)
   is_whole
 }
 
-spec fn edits_a_route(before: State, after: State) -> Bool {
+spec fn edits_a_corridor(before: State, after: State) -> Bool {
   any name: Text {
-    before.routes.row(name) is some(was) and after.routes.row(name) is some(now) and was != now
+    before.corridors.row(name) is some(was)
+      and after.corridors.row(name) is some(now)
+      and was != now
   }
 }
 
 fn first_changed_bay(before: State, after: State) -> BayRename? {
-  claim if result is not none { edits_a_route(before, after) }
+  claim if result is not none { edits_a_corridor(before, after) }
   claim every it: BayRename {
-    if it.turns_routes(before, after) and edits_a_route(before, after) { result == it }
+    if it.turns_corridors(before, after) and edits_a_corridor(before, after) { result == it }
   }
 
-  for row in before.routes.all() {
-    route = after.routes.get(row.key()) else continue
-    for i, call in row.value().calls {
-      if route.calls.get(i) is some(new_call) and new_call.bay != call.bay {
-        return BayRename { station: call.station, bay: call.bay, new_name: new_call.bay }
+  for row in before.corridors.all() {
+    corridor = after.corridors.get(row.key()) else continue
+    if changed_bay(row.value(), corridor) is some(rename) { return rename }
+  }
+
+  none
+}
+
+fn changed_bay(was: Corridor, now: Corridor) -> BayRename? {
+  claim if result is not none { was != now }
+  claim every it: BayRename {
+    if it.turns_corridor(was, now) and was != now { result == it }
+  }
+
+  for i, station in was.stations {
+    for j, bay in station.bays {
+      if now.stations.get(i) is some(it) and it.bays.get(j) is some(new_name) and new_name != bay {
+        return BayRename { station: station.name, bay, new_name }
       }
     }
   }
@@ -283,4 +315,14 @@ fn BayRename.explains_corridors(self, before: State, after: State) -> Bool {
   }
 
   after.corridors.all().keys().all(name => before.corridors.has(name))
+}
+
+fn BayRename.explains_retired_names(self, before: State, after: State) -> Bool {
+  claim result == @turns_retired_names(before, after)
+
+  (was, now) = (before.retired_names, after.retired_names)
+  taken: (Text, Text) = (@station, @bay)
+  given: (Text, Text) = (@station, @new_name)
+  keys = was.all().keys() + now.all().keys() + [taken]
+  keys.all(key => now.has(key) == (key != given and (key == taken or was.has(key))))
 }

@@ -3,16 +3,18 @@ import server/saved_state { Tx }
 import server/store
 import ./access { manager_role }
 import ./bay_rename { is_whole_rename }
-import ./corridor { Corridor }
+import ./corridor { Corridor, Name }
 import ./route { Meeting, Route }
 
 const max_corridors = 1_000
 const max_routes = 1_000
 
-// Both tables are keyed by name.
+// Corridors and routes are keyed by name. `retired_names` is keyed by a station, and a name that a
+// rename took from a bay there and that none has given back.
 pub type State {
   pub corridors: store.Table<Text, Corridor> = store.Table(),
   pub routes: store.Table<Text, Route> = store.Table(),
+  pub retired_names: store.Table<(Text, Text), ()> = store.Table(),
   pub readonly revision: Int = 0,  // goes up with every change
 }
 
@@ -116,6 +118,21 @@ pub fn State.stranded_routes(self, corridor_name: Text) -> List<Text> {
   names
 }
 
+// The station and bay of the first retired name that the corridor lists.
+pub fn State.first_retired_name(self, corridor: Corridor) -> (Name, Name)? {
+  claim (result is none) == every station in corridor.stations {
+    every bay in station.bays { @retired_names.row((station.name, bay)) is none }
+  }
+
+  for station in corridor.stations {
+    for bay in station.bays {
+      if @retired_names.has((station.name, bay)) { return (station.name, bay) }
+    }
+  }
+
+  none
+}
+
 pub State is saved_state.Stored {
   keeps_members = true
 
@@ -125,13 +142,18 @@ pub State is saved_state.Stored {
     claim if tx.broken_rule is none and before.keeps_buses_apart() { after.keeps_buses_apart() }
 
     // A new table won't compile until it's listed here.
-    State { corridors, routes, revision: _ } = after
+    State { corridors, routes, retired_names, revision: _ } = after
 
     none_edited = routes.all_changes(
       before.routes,
       (_, old_route, new_route) => old_route is none or new_route is none,
     )
-    is_rename = not none_edited and is_whole_rename(before, after)
+    same_retired = retired_names.all_changes(before.retired_names, (_, _, _) => false)
+      and corridors.all_changes(before.corridors, (_, _, new_corridor) => {
+        after.first_retired_name(new_corridor else return true) is none
+      })
+
+    is_rename = not (none_edited and same_retired) and is_whole_rename(before, after)
 
     // A rename brings no buses together, and may edit too many routes to check each one again.
     tx.guard_rule("two buses never share a bay", is_rename or new_routes_are_clear(before, after))
@@ -153,6 +175,10 @@ pub State is saved_state.Stored {
     kept_only_renamed =
       tx.keeps_rule("a booked route is only edited by renaming a bay", none_edited or is_rename)
     proved require kept_only_renamed
+
+    kept_retired =
+      tx.keeps_rule("only a rename retires a name or brings one back", same_retired or is_rename)
+    proved require kept_retired
 
     is_permitted = routes.all_changes(before.routes, (_, old_route, new_route) => {
       match (old_route, new_route) {

@@ -102,7 +102,7 @@ test "only a manager renames a bay" {
 }
 
 test "a rename leaves no corridor or route behind, and does nothing else" {
-  slip = each(0..7)
+  slip = each(0..9)
   rule = broken_rule(with_shared_bays(), "marta", 2, state => {
     rename_first_bay(edit state)
     match slip {
@@ -115,6 +115,8 @@ test "a rename leaves no corridor or route behind, and does nothing else" {
       3 => _ = state.routes.update("b2", route => { route.planner = "marta" })
       4 => state.routes.remove("b2")
       5 => state.routes.put("b3", Route { ..all_day_route(300, 0, ["2", "2"]), planner: "marta" })
+      6 => state.retired_names.remove(("a", "1"))
+      7 => state.retired_names.put(("a", "3"), ())
       else => state.corridors.put("new", short_corridor())
     }
   })
@@ -138,6 +140,25 @@ test "a rename can't give a bay the name of another corridor's bay" {
   })
 
   expect rule == if is_in_use { apart } else { only_renamed }
+}
+
+test "only a rename retires a name or brings one back" {
+  var before = State {}
+  add_corridors(edit before, 1)
+  before.corridors.put("short", short_corridor())
+  expect broken_rule(before, "marta", 2, state => rename_first_bay(edit state)) == ""
+  rename_first_bay(edit before)
+
+  by_rename = "only a rename retires a name or brings one back"
+  expect broken_rule(before, "marta", 2, state => add_corridors(edit state, 1)) == by_rename
+  expect broken_rule(before, "marta", 2, state => state.retired_names.put(("a", "2"), ()))
+    == by_rename
+  brought_back = broken_rule(before, "marta", 2, state => {
+    state.retired_names.remove(("a", "1"))
+    add_corridors(edit state, 1)
+  })
+
+  expect brought_back == by_rename
 }
 
 test "a route is only booked by its planner, or canceled by them or a manager" {
