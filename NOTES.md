@@ -1,7 +1,7 @@
 # Notes
 
 ## Open questions about the spec
-- Should a rename reach other corridors? The ticket names one corridor, but those that list the same station and bay share that bay. Renaming it in just one would give one bay two names, and let two buses into it (rule 1). So it's renamed in all of them, and a name that any corridor lists at that station is refused, since it's another bay's.
+None.
 
 ## Rules that must always hold
 1. Two buses are never in one bay in the same second, however rarely their patterns coincide. That includes two buses of one route, where its periods meet too, and a trip that runs past midnight into the next day's service.
@@ -16,6 +16,7 @@
 10. A request in the old form, with no `periods`, gets the same trips, bays, collision and offer as it did before routes had periods.
 11. A rename cancels none of my routes, and moves none of my buses by a second.
 12. A rename happens whole or not at all, even through a crash, and one that's refused changes nothing.
+13. Saving a corridor never brings back a retired name, even after a crash.
 
 ## Other rules
 - Every route runs every day, and every day has 86,400 seconds, as in Bogotá, which has no daylight saving.
@@ -36,7 +37,7 @@
 - Anyone who can reach the service may join, and read the corridors and timetables. A manager makes a planner by name alone, so they should check that the right person holds it.
 - If `MANAGER_NAME` names a manager at a start, whether just added or already there, every other manager becomes a plain member before any request is served. Their routes stay booked. If it's unset, or names a member who isn't a manager, or the account can't be made, nobody's role changes.
 - A retry of a booking that was made before routes had periods gets its first reply, and so no `periods`.
-- A renamed bay keeps its place in each corridor's list, and bays of the same name at other stations keep that name. The old name is then free, and a corridor that's saved with it has a new bay.
+- A renamed bay keeps its place in each corridor's list, and bays of the same name at other stations keep that name. Its old name is retired even if no route used it, and stays so when the station's corridors are removed.
 - A retry of a booking that was made before a rename gets its first reply, and so the bay's old name (rule 7).
 - A period takes only `from`, `until` and `headway_seconds`, so one that's sent back from a timetable gets 400 if it still has its `trip_count`.
 - A replaced manager who is then made a planner gets 409 `role_lowered` for a retry of a booking that they made as manager, and nothing is booked again.

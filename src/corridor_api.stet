@@ -39,9 +39,13 @@ fn show(_: SignedIn<Text>, request: Request, name: Name) -> Corridor {
 
 fn save(caller: Manager, request: Request, name: Name, corridor: Corridor) -> Response {
   database.write(request, caller, (state, _) => {
+    if refusal_if_stranding(state, name, corridor) is some(refusal) { return refusal }
+    if state.first_retired_name(corridor) is some((station, bay)) {
+      return http.json(409, json.encode(Renamed { station, bay }))
+    }
+
     is_new = not state.corridors.has(name)
     state.corridors.put(name, corridor)
-    if refusal_if_stranding(state, name) is some(refusal) { return refusal }
     http.json_of(if is_new { 201 } else { 200 }, corridor)
   })
 }
@@ -49,8 +53,9 @@ fn save(caller: Manager, request: Request, name: Name, corridor: Corridor) -> Re
 fn remove(caller: Manager, request: Request, name: Name) -> Response {
   database.write(request, caller, (state, _) => {
     if not state.corridors.has(name) { fail error.not_found() }
+    if refusal_if_stranding(state, name, none) is some(refusal) { return refusal }
     state.corridors.remove(name)
-    refusal_if_stranding(state, name) else http.empty(204)
+    http.empty(204)
   })
 }
 
@@ -61,14 +66,20 @@ fn rename_bay(caller: Manager, request: Request, name: Name, rename: BayRename) 
   })
 }
 
+data Renamed is Json {
+  error: Text = "renamed",
+  message: Text = "This bay has been renamed, so list it under its new name.",
+  station: Text,
+  bay: Text,
+}
+
 data InUse is Json {
   error: Text = "in_use",
   message: Text = "This would change the timetables of these routes, so cancel them first.",
   routes: List<Text>,
 }
 
-// A change that returns a 409 saves nothing, so this is asked once the edit has been made.
-fn refusal_if_stranding(state: State, name: Name) -> Response? {
-  routes = state.stranded_routes(name)
+fn refusal_if_stranding(state: State, name: Name, replacement: Corridor?) -> Response? {
+  routes = state.stranded_routes(name, replacement)
   if routes.is_empty() { none } else { http.json(409, json.encode(InUse { routes })) }
 }

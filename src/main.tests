@@ -937,6 +937,7 @@ test "whatever fails, a rename happens whole or not at all, and a retry finishes
     reply = simulate(() => rename(with_key(marta, "k1")))
     after = paths.map(path => ann.get(path).body)
     expect after == renamed or after == before and reply.end is not :status(200)
+    expect marta.put("/corridors/d", a_to_e()).status() == if after == renamed { 409 } else { 201 }
 
     expect rename(with_key(marta, "k1")).body == renamed[0]
     expect paths.map(path => ann.get(path).body) == renamed
@@ -1031,6 +1032,33 @@ test "a name stays retired until a rename gives it to a bay again" {
     expect marta.post("/corridors/d/rename-bay", rename_json("spare", "x")).status() == 200
     expect marta.put("/corridors/c", a_to_e(`["south","x"]`).replace(`"e"`, `"b"`)).status() == 200
     expect shift_and_bays(bob.post("/routes", two_on_d())) == "0 x x"
+  })
+}
+
+test "a name is retired at just its station, though no route used it and its corridors have gone" {
+  with_a_to_b((marta, _) => {
+    expect marta.post("/corridors/c/rename-bay", rename_json(station: "b")).status() == 200
+    expect_renamed(marta.put("/corridors/c", a_to_b), "b", "x")
+    expect rename(marta).status() == 200 and marta.delete("/corridors/c").status() == 204
+    expect_renamed(marta.put("/corridors/c", a_to_b), "a", "x")
+    expect_renamed(marta.put("/corridors/c", corridor_json(:reversed)), "b", "x")
+  })
+}
+
+test "a corridor that's saved during a rename is either renamed too, or refused" {
+  with_a_to_b((marta, _) => {
+    (renamed, saved) = simulate(
+      only: [],
+      () => tasks.all(() => rename(marta), () => marta.put("/corridors/d", a_to_e())),
+    )
+
+    expect renamed.status() == 200
+    if saved.status() == 201 {
+      expect marta.get("/corridors/d").body == a_to_e(`["north"]`)
+    } else {
+      expect_renamed(saved, "a", "x")
+      expect marta.get("/corridors/d").status() == 404
+    }
   })
 }
 

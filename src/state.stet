@@ -90,26 +90,35 @@ fn State.has_room_for(self, name: Text, route: Route) -> Bool {
   route.is_clear_of_itself()
 }
 
-spec fn State.carries(self, route: Route) -> Bool {
-  @corridors.row(route.corridor) is some(corridor) and route.keeps_to(corridor)
+spec fn carries(corridor: Corridor?, route: Route) -> Bool {
+  corridor is some(it) and route.keeps_to(it)
 }
 
-// The names of this corridor's routes that it can't carry as they were booked.
-pub fn State.stranded_routes(self, corridor_name: Text) -> List<Text> {
+// The names of this corridor's routes that its replacement, if any, can't carry as they were
+// booked.
+pub fn State.stranded_routes(self, corridor_name: Text, replacement: Corridor?) -> List<Text> {
   claim every name: Text {
     result.has(name)
       == (@routes.row(name) is some(route)
         and route.corridor == corridor_name
-        and not @carries(route))
+        and not carries(replacement, route))
   }
 
-  corridor = @corridors.get(corridor_name)
   var names = List<Text>()
 
   // A rename may ask this of every corridor, so it doesn't copy the routes.
-  for name in @routes.all().keys() {
+  booked = @routes.all().keys()
+  for at, name in booked {
+    invariant every done: Text {
+      names.has(done)
+        == (booked[..at].has(done)
+          and @routes.row(done) is some(route)
+          and route.corridor == corridor_name
+          and not carries(replacement, route))
+    }
+
     is_stranded = @routes.read(name, route => {
-      route.corridor == corridor_name and not (corridor is some(found) and route.follows(found))
+      route.corridor == corridor_name and not (replacement is some(it) and route.follows(it))
     })
 
     if is_stranded == true { names.push(name) }
@@ -165,7 +174,7 @@ pub State is saved_state.Stored {
 
     none_stranded = corridors.all_changes(
       before.corridors,
-      (name, _, _) => after.stranded_routes(name).is_empty(),
+      (name, _, new_corridor) => after.stranded_routes(name, new_corridor).is_empty(),
     )
     tx.guard_rule(
       "a route keeps to its corridor's bays and times",
