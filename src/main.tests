@@ -1062,6 +1062,47 @@ test "a corridor that's saved during a rename is either renamed too, or refused"
   })
 }
 
+fn one_every(headway: Int) -> Text { old_form("one", "05:00", "23:00", headway) }
+
+fn shift_and_trips(timetable: Reply) -> (Int, Int) {
+  (timetable.int_at("shift_seconds"), timetable.int_at("trip_count"))
+}
+
+test "a preview doesn't meet the route that it would replace, if the caller may cancel that" {
+  with_shared_x((marta, ann, bob) => {
+    for client in [ann, marta] {
+      reply = client.post("/previews", one_every(290))
+      expect reply.status() == 200 and shift_and_trips(reply) == (0, 224)
+    }
+
+    refused = bob.post("/previews", one_every(290))
+    expect refused.status() == 409 and refused.text_at("error") == "no_room"
+    expect refused.json_at("collision")
+      == `{"station":"a","bay":"x","at":"04:59:30",`
+        + `"trip":"05:00:00","other_route":"one","other_trip":"05:00:00"}`
+
+    expect ann.post("/routes", one_every(290)).text_at("error") == "name_taken"
+    one = ann.get("/routes/one")
+    expect one.int_at("headway_seconds") == 300 and one.int_at("trip_count") == 216
+  })
+}
+
+test "a preview of a replacement still meets the other routes" {
+  with_shared_x((_, ann, bob) => {
+    expect bob.post("/routes", every_five_minutes("two")).int_at("shift_seconds") == 30
+    expect ann.post("/previews", one_every(300)).int_at("shift_seconds") == 0
+
+    refused = ann.post("/previews", one_every(290))
+    expect refused.status() == 409 and refused.text_at("error") == "no_room"
+    expect refused.json_at("collision")
+      == `{"station":"a","bay":"x","at":"07:00:20",`
+        + `"trip":"07:00:50","other_route":"two","other_trip":"07:00:30"}`
+    expect ["headway_seconds", "shift_seconds", "trip_count"].map(
+      it => refused.int_at("nearby.{it}")
+    ) == [299, 0, 217]
+  })
+}
+
 fn restart_naming(name: Str) {
   start(["MANAGER_NAME={name}", "MANAGER_PASSWORD={name} password"])
 }
