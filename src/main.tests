@@ -1103,6 +1103,37 @@ test "a preview of a replacement still meets the other routes" {
   })
 }
 
+type Asker = marta | ann | bob
+type RouteName = one | two | three
+type Minutes = Int where 1 <= it <= 10
+data Ask { by: Asker, name: RouteName, is_on_d: Bool, every_minutes: Minutes }
+type Asks = List<Ask> where it.size <= 4
+
+fn Ask.body(self) -> Text {
+  (corridor, end) = if @is_on_d { ("d", "e") } else { ("c", "b") }
+  route_json(@name.name, 60 * @every_minutes, stops: ["a", end], corridor: corridor)
+}
+
+test "a preview changes nothing, and answers as booking does once its caller has tried to cancel" (
+  earlier: Asks,
+  ask: Ask,
+) {
+  with_shared_x((marta, ann, bob) => {
+    clients = [marta, ann, bob]
+    for it in earlier { _ = clients[Int(it.by)].post("/routes", it.body()) }
+
+    (caller, booked) = (clients[Int(ask.by)], ann.get("/routes").body)
+    preview = caller.post("/previews", ask.body())
+    expect ann.get("/routes").body == booked
+
+    // A route that the caller can't cancel is as much in the way as it is under another name.
+    name = if caller.delete("/routes/{ask.name}").status() == 403 { "free" } else { ask.name.name }
+    (asked_name, free_name) = ("\"name\":\"{ask.name}\"", "\"name\":\"{name}\"")
+    booking = caller.post("/routes", ask.body().replace(asked_name, free_name))
+    expect preview.body == booking.body.replace(free_name, asked_name)
+  })
+}
+
 fn restart_naming(name: Str) {
   start(["MANAGER_NAME={name}", "MANAGER_PASSWORD={name} password"])
 }
