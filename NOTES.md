@@ -17,6 +17,7 @@ None.
 11. A rename cancels none of my routes, and moves none of my buses by a second.
 12. A rename happens whole or not at all, even through a crash, and one that's refused changes nothing.
 13. Saving a corridor never brings back a retired name, even after a crash.
+14. A preview never cancels or changes my route.
 
 ## Other rules
 - Every route runs every day, and every day has 86,400 seconds, as in Bogotá, which has no daylight saving.
@@ -33,7 +34,7 @@ None.
 - A nearby frequency changes one period's headway, by the fewest whole seconds with which the whole route fits. That's at most half of the headway that was asked for, and at most ten minutes. On a tie, a lengthening wins, since it needs no more buses, and then the earlier period.
 - A nearby frequency keeps the stops, the hours, the other periods and `max_shift_seconds`. Its shift is limited by its own headways, and not by the one that it replaces. It isn't held for the planner, and `nearby` is null if none fits.
 - A route's name is unique across all corridors.
-- A route is changed by canceling it and booking again, and another planner may take the slot in between. Until it's canceled, it's in the way of its own replacement's preview.
+- A route is changed by canceling it and booking again, and another planner may take the slot in between.
 - Anyone who can reach the service may join, and read the corridors and timetables. A manager makes a planner by name alone, so they should check that the right person holds it.
 - If `MANAGER_NAME` names a manager at a start, whether just added or already there, every other manager becomes a plain member before any request is served. Their routes stay booked. If it's unset, or names a member who isn't a manager, or the account can't be made, nobody's role changes.
 - A retry of a booking that was made before routes had periods gets its first reply, and so no `periods`.

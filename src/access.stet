@@ -15,7 +15,9 @@ pub fn may_book(tx: Tx, route: Route) -> Bool {
   tx.role >= planner_role and route.planner == tx.user_id
 }
 
-pub fn may_cancel(tx: Tx, route: Route) -> Bool { may_book(tx, route) or tx.role >= manager_role }
+pub fn may_cancel(user_id: Str, role: Int, route: Route) -> Bool {
+  role >= manager_role or role >= planner_role and route.planner == user_id
+}
 
 // Those who stop being managers when a start names this one. Only a manager replaces anyone, so one
 // is always left.

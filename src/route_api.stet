@@ -10,7 +10,7 @@ import ./draft { Draft }
 import ./paging { PageSize, Wanted }
 import ./planning { Refusal, RouteRequest }
 import ./route_body { RouteBody }
-import ./state { database }
+import ./state { database, State }
 import ./timetable { NoRoom, Timetable, Trip }
 
 pub fn add_routes(edit router: http.Router<Text>) {
@@ -72,10 +72,24 @@ fn first_reply(planner: Planner, request: Request) -> Response? {
 // Answers as `book` would, but saves nothing and doesn't mind if the name is taken.
 fn preview(planner: Planner, request: Request, body: RouteBody) -> Response {
   asked = body.request()
-  match database.read(request, state => planning.plan(state, planner.caller.id, asked)) {
+  (id, role) = (planner.caller.id, planner.caller.role)
+  outcome = database.read(request, state => {
+    planning.plan(as_if_canceled(copy state, asked.name, id, role), id, asked)
+  })
+
+  match outcome {
     :fits(route) => http.json_of(200, Timetable(asked.name, route))
     :no_room(refusal) => no_room(asked.name, refusal)
   }
+}
+
+// A copy of the state without this route, if it's one that the user may cancel.
+fn as_if_canceled(take state: State, name: Name, user_id: Str, role: Int) -> State {
+  if state.routes.get(name) is some(route) and access.may_cancel(user_id, role, route) {
+    state.routes.remove(name)
+  }
+
+  state
 }
 
 fn no_room(name: Str, refusal: Refusal) -> Response {
@@ -117,7 +131,7 @@ fn list_trips(_: SignedIn<Text>, request: Request, name: Name, wanted: WantedTri
 
 fn cancel(planner: Planner, request: Request, name: Name) -> Response {
   database.write(request, planner.caller, (state, tx) => {
-    if not access.may_cancel(tx, error.found(state.routes.get(name))) {
+    if not access.may_cancel(tx.user_id, tx.role, error.found(state.routes.get(name))) {
       fail error.forbidden("only its planner or a manager can cancel a route")
     }
 

@@ -192,7 +192,7 @@ pub State is saved_state.Stored {
     is_permitted = routes.all_changes(before.routes, (_, old_route, new_route) => {
       match (old_route, new_route) {
         (none, some(route)) => access.may_book(tx, route)
-        (some(route), none) => access.may_cancel(tx, route)
+        (some(route), none) => access.may_cancel(tx.user_id, tx.role, route)
         else => is_rename  // That changes a corridor, so only a manager does it.
       }
     })
