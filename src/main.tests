@@ -1233,6 +1233,25 @@ test "of several managers, only the one who is named stays, and all do if none i
   })
 }
 
+test "a manager lists the planners and their routes, in the order that they joined" {
+  with_shared_x((marta, ann, _) => {
+    abe = sign_up("abe")
+    expect marta.get("/planners").body
+      == `{"planners":[{"name":"ann","routes":["one"]},{"name":"bob","routes":[]}],"next":null}`
+
+    first_page = marta.get("/planners?limit=1")
+    expect first_page.json_at("planners") == `[{"name":"ann","routes":["one"]}]`
+    expect marta.get("/planners?limit=1&from={first_page.text_at("next")}").body
+      == `{"planners":[{"name":"bob","routes":[]}],"next":null}`
+    expect [ann, abe, anonymous()].map(it => it.get("/planners").status()) == [403, 403, 401]
+
+    _ = marta.put("/planners/abe", "")
+    _ = marta.delete("/planners/ann")
+    expect marta.get("/planners").json_at("planners")
+      == `[{"name":"bob","routes":[]},{"name":"abe","routes":[]}]`
+  })
+}
+
 fn change_password(client: TestClient, from: Str, to: Str) -> Reply {
   client.post("/password", json.object().put("old_password", from).put("new_password", to).finish())
 }
