@@ -1252,6 +1252,56 @@ test "a manager lists the planners and their routes, in the order that they join
   })
 }
 
+type Standing = member | idle_planner | busy_planner | former_planner
+type Standings = List<Standing> where it.size <= 6
+type SmallPage = Int where 1 <= it <= 3
+
+test "a new manager's pages name just those who can book, and he can remove each as he reads" (
+  standings: Standings,
+  limit: SmallPage,
+) {
+  with_server(() => {
+    marta = manager()
+    _ = marta.put("/corridors/c", a_to_b)
+    var clients: List<TestClient> = [marta], expected = List<Text>()
+    for i, standing in standings {
+      name = "p{9 - i}"
+      client = sign_up(name)
+      if standing != :member { _ = marta.put("/planners/{name}", "") }
+      routes: List<Text> = if standing == :idle_planner { [] } else { ["a{i}", "b{i}"] }
+      for it in routes.reversed() {
+        _ = client.post("/routes", old_form(it, "05:00", "06:00", 600))
+      }
+
+      if standing == :former_planner { _ = marta.delete("/planners/{name}") }
+      if client.post("/previews", h13()).status() != 403 {
+        expected.push(json.object().put("name", name).put("routes", routes).finish())
+      }
+
+      clients.push(client)
+    }
+
+    restart_naming("luis")
+    luis = enter("/login", "luis")
+    var from = "", listed = List<Text>()
+    loop {
+      page = luis.get("/planners?limit={limit}&from={from}")
+      expect page.int_at("planners.size") == min(limit, expected.size - listed.size)
+      for i in 0..page.int_at("planners.size") {
+        listed.push(page.json_at("planners.{i}"))
+        expect luis.delete("/planners/{page.text_at("planners.{i}.name")}").status() == 204
+      }
+
+      expect (page.json_at("next") == "null") == (listed.size == expected.size)
+      if listed.size == expected.size { break }
+      from = page.text_at("next")
+    }
+
+    expect listed == expected
+    expect clients.all(client => client.post("/routes", h13()).status() == 403)
+  })
+}
+
 fn change_password(client: TestClient, from: Str, to: Str) -> Reply {
   client.post("/password", json.object().put("old_password", from).put("new_password", to).finish())
 }
