@@ -11,6 +11,8 @@ pub const manager_role = 2
 pub type Planner = verbs.HasRole<Text, planner_role>
 pub type Manager = http.Staff<Text>
 
+pub fn is_just_a_planner(member: Member) -> Bool { member.role == planner_role }
+
 pub fn may_book(tx: Tx, route: Route) -> Bool {
   tx.role >= planner_role and route.planner == tx.user_id
 }

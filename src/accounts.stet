@@ -10,10 +10,13 @@ import server/rules
 import server/saved_state { Tx }
 import server/verbs { Verbs }
 import ./access { manager_role, planner_role, Manager }
+import ./paging { Wanted }
+import ./planner_list { PlannerList }
 import ./state { database }
 
 pub fn add_routes(edit router: http.Router<Text>) {
   router.write("POST /logout", log_out)
+  router.read("GET /planners", list_planners)
   router.write("PUT /planners/:name*", add_planner)
   router.write("DELETE /planners/:name*", remove_planner)
 
@@ -84,6 +87,11 @@ fn change_password(
 
     member.to_response()
   })
+}
+
+fn list_planners(_: Manager, request: Request, wanted: Wanted) -> PlannerList {
+  everyone = database.members()
+  database.read(request, state => PlannerList(everyone, state.routes, wanted))
 }
 
 fn add_planner(caller: Manager, request: Request, name: http.WithSlashes) -> Response {

@@ -1421,6 +1421,7 @@ fn set_up_customer(name: Str) -> Customer {
   _ = marta.put("/corridors/spare", caracas)
   _ = marta.delete("/corridors/spare")
   _ = marta.delete("/planners/{name}-member")
+  _ = marta.get("/planners")
   Customer {
     people: [owner, member],
     staff: [marta],
