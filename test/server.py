@@ -1,4 +1,5 @@
 """Starts the built server and calls it, for the scripts in test/ and slow/."""
+import copy
 import http.client
 import json
 import os
@@ -33,6 +34,14 @@ class Server:
         self.process.kill()
         self.process.wait()
         self.start()
+
+    def planner(self, name):
+        """Adds a planner, and returns a copy of this that calls as them."""
+        client = copy.copy(self)
+        client.token = None
+        client.token = client.expect(200, "POST", "/join", dict(MANAGER, name=name))["token"]
+        self.expect(204, "PUT", f"/planners/{name}")
+        return client
 
     def call(self, method, path, body=None, key=None):
         headers = {"content-type": "application/json"}
