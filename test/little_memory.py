@@ -4,7 +4,7 @@ import os
 import sys
 
 sys.dont_write_bytecode = True
-from server import Server
+from server import Server, all_day_route, largest_corridor, long_name, twelve_period_route
 
 
 def retry_after_many_bookings(server):
@@ -28,7 +28,40 @@ def retry_after_many_bookings(server):
     assert bob.all_pages("/routes", "routes") == []
 
 
-for check in [retry_after_many_bookings]:
+def send_twice(server, status, *request, key):
+    assert server.expect(status, *request, key=key) == server.expect(status, *request, key=key)
+
+
+def retry_the_longest_replies(server):
+    """The replies to each kind of write add up to more than half of the memory."""
+    corridor = largest_corridor(dwell=1)
+    server.expect(201, "PUT", "/corridors/largest", corridor)
+    for i in range(1_000):
+        send_twice(server, 200, "PUT", "/corridors/largest", corridor, key=f"save-{i}")
+    for i in range(15, 1_015):
+        rename = {"station": long_name(0), "bay": long_name(i), "new_name": long_name(i + 1)}
+        send_twice(server, 200, "POST", "/corridors/largest/rename-bay", rename, key=f"rename-{i}")
+    for i in range(3_000):
+        send_twice(server, 201, "POST", "/routes", twelve_period_route("all", 1_440), key=f"book-{i}")
+        send_twice(server, 204, "DELETE", "/routes/all", key=f"cancel-{i}")
+
+
+def retry_with_half_of_memory_full(server):
+    """This is the limit that README.md gives."""
+    for name in ["largest", *range(550)]:
+        server.expect(201, "PUT", f"/corridors/{name}", largest_corridor(dwell=1))
+
+    route = all_day_route("all", 300)
+    first_reply = server.expect(201, "POST", "/routes", route, key="long")
+    for booked in [[first_reply], []]:
+        assert server.expect(409, "POST", "/routes", route, key="long")["error"] == "already_done"
+        assert server.all_pages("/routes", "routes") == booked
+        server.expect(204 if booked else 404, "DELETE", "/routes/all")
+
+    send_twice(server, 201, "POST", "/routes", dict(route, stops=route["stops"][:7]), key="short")
+
+
+for check in [retry_with_half_of_memory_full, retry_the_longest_replies, retry_after_many_bookings]:
     os.environ.update(STET_MEMORY="128M", DATA=check.__name__)
     with Server() as server:
         check(server)
