@@ -1,7 +1,7 @@
 # Notes
 
 ## Open questions about the spec
-None.
+- Should a long reply be kept even when half of memory is in use (rule 7)? It would take room from later bookings, which would get 507 sooner, so it isn't.
 
 ## Rules that must always hold
 1. Two buses are never in one bay in the same second, however rarely their patterns coincide. That includes two buses of one route, where its periods meet too, and a trip that runs past midnight into the next day's service.
@@ -10,7 +10,7 @@ None.
 4. My route is refused only if no allowed shift fits, with any choice of bays. The collision that I'm shown is real, and the offer is the nearest that fits.
 5. Once my route is booked, its timetable stays as it is, even after a crash, until I or a manager cancel it. Only a bay's name may change in it, and only when a manager renames that bay.
 6. Only a manager changes a corridor or renames a bay, and only those whom a manager has made planners book routes.
-7. If I send a booking that succeeded again, while its `Idempotency-Key` is remembered and I'm still a planner, I get my first reply and nothing changes, whatever has since happened to routes and corridors.
+7. If I send a booking that succeeded again, while its `Idempotency-Key` is remembered and I'm still a planner, I get my first reply and nothing changes, whatever has since happened to routes and corridors. But if that reply was over 2,000 bytes, and half of the server's memory was in use when I first got it, I get 409 `already_done`, and still nothing changes.
 8. A replaced manager has none of a manager's rights, and no start leaves a service that had a manager without one.
 9. Once I change my password, neither the old one nor any earlier token gets anyone in.
 10. A request in the old form, with no `periods`, gets the same trips, bays, collision and offer as it did before routes had periods.

@@ -4,6 +4,10 @@ import tasks
 import server/access_test { Customer }
 import server/request_search
 import server/scenarios { Reply, TestClient, anonymous, as_user, kill, power_loss, start }
+import server/verbs { Verbs }
+import ./draft { Draft }
+import ./route_body { RouteBody }
+import ./timetable { Timetable }
 
 with scenarios
 
@@ -1059,6 +1063,87 @@ test "a corridor that's saved during a rename is either renamed too, or refused"
       expect_renamed(saved, "a", "x")
       expect marta.get("/corridors/d").status() == 404
     }
+  })
+}
+
+// Saves a corridor of twenty stations, and returns a request whose reply is long enough to be
+// packed.
+fn long_route(marta: TestClient) -> Text {
+  stops = List.filled_by(20, i => "s{i}")
+  stations = stops.map(name => {
+    run = if name == "s0" { 0 } else { 120 }
+    "\{\"name\":\"{name}\",\"bays\":[\"x\"],\"run_seconds\":{run},\"dwell_seconds\":30}"
+  })
+
+  expect marta.put("/corridors/long", `{"stations":[` + stations.join(",") + "]}").status() == 201
+  route_json("long", stops: stops, corridor: "long")
+}
+
+test "a long reply is sent again as it was, even after a crash" {
+  with_a_to_b((marta, ann) => {
+    route = long_route(marta)
+    first = with_key(ann, "k1").post("/routes", route)
+    expect first.body.size > 2_000 and ann.get("/routes/long").body == first.body
+    expect ann.delete("/routes/long").status() == 204
+
+    power_loss()
+    start([])
+    retry = with_key(ann, "k1").post("/routes", route)
+    expect retry.status() == 201 and retry.body == first.body
+    expect retry.contains("x-already-done") and not first.contains("x-already-done")
+    expect ann.get("/routes/long").status() == 404
+  })
+}
+
+// An older release didn't pack its replies.
+fn add_older_routes(edit router: http.Router<Text>) {
+  accounts.add_routes(edit router)
+  corridor_api.add_routes(edit router)
+  router.write("POST /routes", (by: access.Planner, request: http.Request, body: RouteBody) => {
+    database.write(request, by.caller, (state, tx) => {
+      draft = Draft(state, tx.user_id, body.request())
+      :fits(route) = draft.book(edit state, tx.user_id) else panic("there's room")
+      http.json_of(201, Timetable(draft.asked.name, route))
+    })
+  })
+}
+
+fn either_release() -> u8 {
+  if Env.get("RELEASE") != "older" { return main() }
+  {
+    with saved_state.Store = database.open() {
+      accounts.appoint_manager()
+      http.serve(
+        "127.0.0.1",
+        8090,
+        http.Config { staff_role: manager_role },
+        sign_in,
+        http.coded_errors,
+        add_older_routes,
+        store: database.upkeep(),
+      )
+    }
+  } catch e {
+    panic("the older release failed: {e}")
+  }
+
+  0
+}
+
+test "a retry gets the whole reply that an older release kept, and its bays' names can be retired" {
+  variables = ["RELEASE=older", "MANAGER_NAME=marta", "MANAGER_PASSWORD=marta password"]
+  scenarios.run(either_release, settings: variables, () => {
+    (marta, bob, corridor) = (manager(), planner("bob"), a_to_e(`["north"]`))
+    _ = marta.put("/corridors/d", corridor)
+    route = long_route(marta)
+    first = with_key(bob, "k1").post("/routes", route)
+
+    start(["RELEASE=newer"])
+    expect bob.get("/corridors/d").body == corridor and bob.get("/routes/long").body == first.body
+    expect marta.post("/corridors/d/rename-bay", rename_json("north", "south")).status() == 200
+    expect_renamed(marta.put("/corridors/f", corridor), "a", "north")
+    retry = with_key(bob, "k1").post("/routes", route)
+    expect retry.status() == 201 and retry.body == first.body
   })
 }
 

@@ -7,6 +7,7 @@ import server/verbs { Verbs }
 import ./access { Planner }
 import ./corridor { Name }
 import ./draft { Draft }
+import ./kept_reply
 import ./paging { PageSize, Wanted }
 import ./planning { Refusal, RouteRequest }
 import ./route_body { RouteBody }
@@ -27,7 +28,7 @@ pub fn add_routes(edit router: http.Router<Text>) {
 }
 
 fn read_and_book(planner: Planner, request: Request, body: RouteBody) -> Response {
-  book(planner, request, body.request())
+  kept_reply.unpack(book(planner, request, body.request()))
 }
 
 fn book(planner: Planner, request: Request, asked: RouteRequest) -> Response {
@@ -49,7 +50,7 @@ fn book(planner: Planner, request: Request, asked: RouteRequest) -> Response {
 
   database.write(request, planner.caller, (state, tx) => {
     match draft.book(edit state, tx.user_id) {
-      :fits(route) => http.json_of(201, Timetable(asked.name, route))
+      :fits(route) => kept_reply.pack(http.json_of(201, Timetable(asked.name, route)))
       :no_room(refusal) => no_room(asked.name, refusal)
     }
   })

@@ -36,12 +36,13 @@ def retry_the_longest_replies(server):
     """The replies to each kind of write add up to more than half of the memory."""
     corridor = largest_corridor(dwell=1)
     server.expect(201, "PUT", "/corridors/largest", corridor)
-    for i in range(1_000):
+    for i in range(500):
         send_twice(server, 200, "PUT", "/corridors/largest", corridor, key=f"save-{i}")
-    for i in range(15, 1_015):
+    for i in range(15, 515):
         rename = {"station": long_name(0), "bay": long_name(i), "new_name": long_name(i + 1)}
         send_twice(server, 200, "POST", "/corridors/largest/rename-bay", rename, key=f"rename-{i}")
-    for i in range(3_000):
+    server.expect(200, "PUT", "/corridors/largest", largest_corridor(dwell=1, bay_count=1))
+    for i in range(1_600):
         send_twice(server, 201, "POST", "/routes", twelve_period_route("all", 1_440), key=f"book-{i}")
         send_twice(server, 204, "DELETE", "/routes/all", key=f"cancel-{i}")
 
@@ -61,7 +62,11 @@ def retry_with_half_of_memory_full(server):
     send_twice(server, 201, "POST", "/routes", dict(route, stops=route["stops"][:7]), key="short")
 
 
-for check in [retry_with_half_of_memory_full, retry_the_longest_replies, retry_after_many_bookings]:
-    os.environ.update(STET_MEMORY="128M", DATA=check.__name__)
+for check, memory in [
+    (retry_with_half_of_memory_full, "128M"),
+    (retry_the_longest_replies, "64M"),
+    (retry_after_many_bookings, "128M"),
+]:
+    os.environ.update(STET_MEMORY=memory, DATA=check.__name__)
     with Server() as server:
         check(server)
