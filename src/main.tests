@@ -1486,6 +1486,35 @@ test "of two changes and a login that use one password at once, just one change 
   })
 }
 
+fn join(client: TestClient, name: Str, password: Str) -> Reply {
+  client.post("/join", json.object().put("name", name).put("password", password).finish())
+}
+
+fn expect_taken(reply: Reply) {
+  expect reply.status() == 409 and reply.text_at("error") == "taken" and not reply.contains("token")
+}
+
+test "a retried join logs in, but only under a key and with the present password" {
+  with_server(() => {
+    keyed = with_key(anonymous(), "k1")
+    (first, retry) = (join(keyed, "eva", "eva password"), join(keyed, "eva", "eva password"))
+    for reply in [first, retry] {
+      expect reply.status() == 200 and reply.text_at("id") == first.text_at("id")
+      expect as_user("eva").with_login(reply).get("/routes").status() == 200
+    }
+
+    for key in ["k1", "k2"] {
+      expect_taken(join(with_key(anonymous(), key), "eva", "another password"))
+    }
+
+    expect_taken(join(anonymous(), "eva", "eva password"))
+
+    eva = as_user("eva").with_login(retry)
+    expect change_password(eva, "eva password", "a new password").status() == 200
+    expect_taken(join(keyed, "eva", "eva password"))
+  })
+}
+
 // Everyone shares the corridors and routes, so a "customer" is a planner and a plain member.
 fn set_up_customer(name: Str) -> Customer {
   marta = manager()
