@@ -18,6 +18,7 @@
 12. A rename happens whole or not at all, even through a crash, and one that's refused changes nothing.
 13. Saving a corridor never brings back a retired name, even after a crash.
 14. A preview never cancels or changes my route.
+15. Joining never gets anyone into my account without my present password.
 
 ## Other rules
 - Every route runs every day, and every day has 86,400 seconds, as in Bogotá, which has no daylight saving.
@@ -42,6 +43,7 @@
 - A retry of a booking that was made before a rename gets its first reply, and so the bay's old name (rule 7).
 - A period takes only `from`, `until` and `headway_seconds`, so one that's sent back from a timetable gets 400 if it still has its `trip_count`.
 - A replaced manager who is then made a planner gets 409 `role_lowered` for a retry of a booking that they made as manager, and nothing is booked again.
+- A join under a key with a member's name and a wrong password counts as a failed login, and is slowed down as one. It then gets what it would with no key, which is 400 if joining never accepts that name or password.
 - Changing a password keeps the member's role and routes. A wrong old password, or a new one that joining would refuse or that's the same as the old one, changes nothing. Two passwords that differ only in how their accents are encoded are the same, as they are when logging in.
 - A manager can do all that a planner can. Someone who stops being a planner can't cancel their routes, which stay booked.
 - The name of a corridor, station, bay or route is 1 to 40 lower-case letters, digits or hyphens, so that a bay has only one spelling.

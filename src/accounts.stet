@@ -10,6 +10,7 @@ import server/rules
 import server/saved_state { Tx }
 import server/verbs { Verbs }
 import ./access { manager_role, planner_role, Manager }
+import ./kept_reply
 import ./paging { Wanted }
 import ./planner_list { PlannerList }
 import ./state { database }
@@ -30,7 +31,16 @@ pub fn add_routes(edit router: http.Router<Text>) {
 
 // server/members limits the rate of these two itself.
 fn join(_: Anyone<NoLimit>, request: Request) -> Response {
-  members.sign_up_by_name(request, database)
+  members.sign_up_by_name(request, database) catch refusal {
+    if not (kept_reply.has_key(request) and names_a_member(request)) { fail refusal }
+
+    // A reply with a token isn't kept, so a retry logs in, under the same limits on guessing.
+    members.log_in_by_name(request, database) catch error.Error { status: 401, .. } { fail refusal }
+  }
+}
+
+fn names_a_member(request: Request) -> Bool {
+  database.members().any_by_name(members.login_in(request, "name").name) is not none
 }
 
 fn log_in(_: Anyone<NoLimit>, request: Request) -> Response {

@@ -1,7 +1,7 @@
 // The store keeps a write's reply in memory for a day, in case it's retried. So that long replies
 // don't fill that memory, a write returns its reply packed, and its handler then unpacks it.
 import gzip
-import server/http { Response }
+import server/http { Request, Response }
 
 // The store keeps a reply of this size even when memory is half full.
 const max_short_size = 2_000
@@ -10,6 +10,11 @@ const max_short_size = 2_000
 const max_size = 1 << 20
 
 const packed_type = "application/octet-stream"
+
+// A key that can't be read counts too, and is left for a write to refuse.
+pub fn has_key(request: Request) -> Bool {
+  (request.header("idempotency-key") is not none) catch _ { true }
+}
 
 pub fn pack(take reply: Response) -> Response {
   body = reply.bytes() else panic("a reply that's kept has no token")

@@ -59,9 +59,7 @@ fn book(planner: Planner, request: Request, asked: RouteRequest) -> Response {
 // Returns the stored reply if this request is a retry. A write that rolls back and refuses leaves
 // the key unused, and the request free to make another.
 fn first_reply(planner: Planner, request: Request) -> Response? {
-  // A key that can't be read is left for the write to refuse.
-  has_key = (request.header("idempotency-key") is not none) catch _ { true }
-  if not has_key { return none }
+  if not kept_reply.has_key(request) { return none }
   reply = database.write(request, planner.caller, (_, tx) => {
     tx.rollback()
     http.empty(404)
