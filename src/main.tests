@@ -7,6 +7,9 @@ import server/scenarios { Reply, TestClient, anonymous, as_user, kill, power_los
 import server/verbs { Verbs }
 import ./draft { Draft }
 import ./route_body { RouteBody }
+import ./scenes/helpers/people {
+  change_password, join, log_in, logged_in, manager, new_member, new_planner, role_of, with_key,
+}
 import ./timetable { Timetable }
 
 with scenarios
@@ -14,13 +17,6 @@ with scenarios
 fn with_server(scene: fn()) {
   scenarios.run(main, settings: ["MANAGER_NAME=marta", "MANAGER_PASSWORD=marta password"], scene)
 }
-
-fn enter(path: Str, name: Str) -> TestClient {
-  as_user(name).with_login(anonymous().post(path, "name={name}&password={name}+password", :form))
-}
-
-fn sign_up(name: Str) -> TestClient { enter("/join", name) }
-fn manager() -> TestClient { enter("/login", "marta") }
 
 const caracas = `{"stations":[`
   + `{"name":"heroes","bays":["1","2"],"run_seconds":0,"dwell_seconds":30},`
@@ -30,7 +26,7 @@ const caracas = `{"stations":[`
 test "only a manager saves a corridor" {
   with_server(() => {
     expect anonymous().put("/corridors/caracas", caracas).status() == 401
-    expect sign_up("ann").put("/corridors/caracas", caracas).status() == 403
+    expect new_member("ann").put("/corridors/caracas", caracas).status() == 403
     expect manager().put("/corridors/caracas", caracas).status() == 201
     expect manager().put("/corridors/caracas", caracas).status() == 200
   })
@@ -57,7 +53,7 @@ test "a corridor that makes no sense is refused" {
 test "any member reads the corridors, even after a crash" {
   with_server(() => {
     for name in ["suba", "caracas"] { _ = manager().put("/corridors/{name}", caracas) }
-    ann = sign_up("ann")
+    ann = new_member("ann")
     kill()
     start([])
     expect ann.get("/corridors/caracas").body == caracas
@@ -73,7 +69,7 @@ test "any member reads the corridors, even after a crash" {
 
 test "only a manager says who is a planner" {
   with_server(() => {
-    (ann, marta) = (sign_up("ann"), manager())
+    (ann, marta) = (new_member("ann"), manager())
     expect ann.put("/planners/ann", "").status() == 403
     expect marta.put("/planners/nobody", "").status() == 404
     expect marta.put("/planners/ann", "").status() == 204
@@ -85,17 +81,11 @@ test "only a manager says who is a planner" {
   })
 }
 
-fn planner(name: Str) -> TestClient {
-  client = sign_up(name)
-  expect manager().put("/planners/{name}", "").status() == 204
-  client
-}
-
 // Starts a server that has the corridor, and passes the scene a planner called Ann.
 fn with_corridor(scene: fn(TestClient)) {
   with_server(() => {
     expect manager().put("/corridors/caracas", caracas).status() == 201
-    scene(planner("ann"))
+    scene(new_planner("ann"))
   })
 }
 
@@ -209,7 +199,7 @@ test "corridors that list the same bay share it" {
 
 test "only a planner books, and only what makes sense" {
   with_corridor(ann => {
-    expect sign_up("bo").post("/routes", route_json("b1")).status() == 403
+    expect new_member("bo").post("/routes", route_json("b1")).status() == 403
     for (body, field) in [
       (route_json("B 1"), "name"),
       (route_json("b1", corridor: "suba"), "corridor"),
@@ -233,7 +223,7 @@ test "only a planner books, and only what makes sense" {
 // There's room for two of these routes, 40 seconds apart.
 test "planners who book at the same time get different slots, or are refused" {
   with_corridor(ann => {
-    planners = [ann, planner("bo"), planner("cy")]
+    planners = [ann, new_planner("bo"), new_planner("cy")]
     replies = simulate(only: [], () => {
       tasks.map_index(3, i => planners[i].post("/routes", route_json("b{i}", 100)))
     })
@@ -246,7 +236,7 @@ test "planners who book at the same time get different slots, or are refused" {
 
 test "of planners who ask for one name at the same time, just one gets it" {
   with_corridor(ann => {
-    planners = [ann, planner("bo")]
+    planners = [ann, new_planner("bo")]
     replies = simulate(only: [], () => {
       tasks.map_index(2, i => planners[i].post("/routes", route_json("b1", 300 + 300 * i)))
     })
@@ -287,7 +277,7 @@ fn with_a_to_b(scene: fn(TestClient, TestClient)) {
   with_server(() => {
     marta = manager()
     expect marta.put("/corridors/c", a_to_b).status() == 201
-    scene(marta, planner("ann"))
+    scene(marta, new_planner("ann"))
   })
 }
 
@@ -481,10 +471,6 @@ test "the old form means a list of one period" {
     expect ann.post("/previews", periods_json("h13", ["05:00-23:00/300"])).body
       == ann.post("/previews", h13()).body
   })
-}
-
-fn with_key(client: TestClient, key: Str) -> TestClient {
-  client.with_header("idempotency-key", key)
 }
 
 test "a retried booking gets its first reply, though its corridor or one of its stops has gone" {
@@ -682,7 +668,7 @@ test "a preview answers as a booking would, and books nothing" {
   with_corridor(ann => {
     _ = ann.post("/routes", route_json("b1"))
     (fitting, clashing) = (route_json("b2"), route_json("b3", 420))
-    expect sign_up("bo").post("/previews", fitting).status() == 403
+    expect new_member("bo").post("/previews", fitting).status() == 403
     expect ann.post("/previews", clashing).body == ann.post("/routes", clashing).body
 
     preview = ann.post("/previews", fitting)
@@ -707,7 +693,7 @@ test "a route's trips are listed in pages" {
 
 test "its planner or a manager cancels a route, which frees its slot" {
   with_corridor(ann => {
-    bo = planner("bo")
+    bo = new_planner("bo")
     _ = ann.post("/routes", route_json("b1", 40))
     expect bo.post("/routes", route_json("b2")).status() == 409
     expect bo.delete("/routes/b1").status() == 403
@@ -866,7 +852,7 @@ test "a rename leaves a route its shift, its periods and its planner" {
     expect ann.get("/routes/peak/trips?from=36").json_at("trips.0.stops.0")
       == `{"station":"a","bay":"north","arrives":"16:00:00","departs":"16:00:30"}`
     expect ann.get("/routes/two").body == two.body
-    expect planner("bob").delete("/routes/peak").status() == 403
+    expect new_planner("bob").delete("/routes/peak").status() == 403
     expect ann.delete("/routes/peak").status() == 204
   })
 }
@@ -997,7 +983,7 @@ fn with_shared_x(scene: fn(TestClient, TestClient, TestClient)) {
   with_a_to_b((marta, ann) => {
     expect marta.put("/corridors/d", a_to_e()).status() == 201
     expect shift_and_bays(ann.post("/routes", every_five_minutes("one"))) == "0 x x"
-    scene(marta, ann, planner("bob"))
+    scene(marta, ann, new_planner("bob"))
   })
 }
 
@@ -1133,7 +1119,7 @@ fn either_release() -> u8 {
 test "a retry gets the whole reply that an older release kept, and its bays' names can be retired" {
   variables = ["RELEASE=older", "MANAGER_NAME=marta", "MANAGER_PASSWORD=marta password"]
   scenarios.run(either_release, settings: variables, () => {
-    (marta, bob, corridor) = (manager(), planner("bob"), a_to_e(`["north"]`))
+    (marta, bob, corridor) = (manager(), new_planner("bob"), a_to_e(`["north"]`))
     _ = marta.put("/corridors/d", corridor)
     route = long_route(marta)
     first = with_key(bob, "k1").post("/routes", route)
@@ -1223,16 +1209,6 @@ fn restart_naming(name: Str) {
   start(["MANAGER_NAME={name}", "MANAGER_PASSWORD={name} password"])
 }
 
-fn log_in(name: Str, password: Str) -> Reply {
-  anonymous().post("/login", json.object().put("name", name).put("password", password).finish())
-}
-
-// Returns none if there's no such member.
-fn role_of(name: Str) -> Int? {
-  reply = log_in(name, "{name} password")
-  if reply.status() == 401 { none } else { reply.int_at("role") }
-}
-
 test "a replaced manager's token has only a member's rights, and her routes stay booked" {
   with_a_to_b((marta, _) => {
     booked = marta.post("/routes", h13())
@@ -1246,7 +1222,7 @@ test "a replaced manager's token has only a member's rights, and her routes stay
     }
 
     start([])
-    luis = enter("/login", "luis")
+    luis = logged_in("luis")
     expect luis.delete("/routes/h13").status() == 204
     expect luis.put("/planners/marta", "").status() == 204
     expect marta.post("/routes", h13()).status() == 201
@@ -1301,7 +1277,7 @@ test "of several managers, only the one who is named stays, and all do if none i
   variables = ["FIRST=marta", "SECOND=luis", "THIRD=eva@example.com", "PASSWORD=a long password"]
   scenarios.run(main_with_three_managers, settings: variables, () => {
     managers = names.map(name => as_user(name).with_login(log_in(name, "a long password")))
-    _ = sign_up("ann")
+    _ = new_member("ann")
     (named, statuses) = each(
       ("marta", [204, 403, 403]),
       ("LUIS", [403, 204, 403]),
@@ -1320,7 +1296,7 @@ test "of several managers, only the one who is named stays, and all do if none i
 
 test "a manager lists the planners and their routes, in the order that they joined" {
   with_shared_x((marta, ann, _) => {
-    abe = sign_up("abe")
+    abe = new_member("abe")
     expect marta.get("/planners").body
       == `{"planners":[{"name":"ann","routes":["one"]},{"name":"bob","routes":[]}],"next":null}`
 
@@ -1351,7 +1327,7 @@ test "a new manager's pages name just those who can book, and he can remove each
     var clients: List<TestClient> = [marta], expected = List<Text>()
     for i, standing in standings {
       name = "p{9 - i}"
-      client = sign_up(name)
+      client = new_member(name)
       if standing != :member { _ = marta.put("/planners/{name}", "") }
       routes: List<Text> = if standing == :idle_planner { [] } else { ["a{i}", "b{i}"] }
       for it in routes.reversed() {
@@ -1367,7 +1343,7 @@ test "a new manager's pages name just those who can book, and he can remove each
     }
 
     restart_naming("luis")
-    luis = enter("/login", "luis")
+    luis = logged_in("luis")
     var from = "", listed = List<Text>()
     loop {
       page = luis.get("/planners?limit={limit}&from={from}")
@@ -1387,13 +1363,9 @@ test "a new manager's pages name just those who can book, and he can remove each
   })
 }
 
-fn change_password(client: TestClient, from: Str, to: Str) -> Reply {
-  client.post("/password", json.object().put("old_password", from).put("new_password", to).finish())
-}
-
 test "a new password shuts out the old one and every earlier token, even after a crash" {
   with_a_to_b((marta, ann) => {
-    elsewhere = enter("/login", "ann")
+    elsewhere = logged_in("ann")
     booked = with_key(ann, "k1").post("/routes", h13())
     changed = change_password(with_key(ann, "k2"), "ann password", "a new password")
     expect changed.status() == 200
@@ -1416,7 +1388,7 @@ test "a new password shuts out the old one and every earlier token, even after a
 
 test "a wrong old password, or a new one that joining would refuse, changes nothing" {
   with_server(() => {
-    member = sign_up("annabelle-r")
+    member = new_member("annabelle-r")
     expect change_password(anonymous(), "annabelle-r password", "a new password").status() == 401
     expect change_password(member, "a wrong password", "a new password").status() == 403
     expect member.post("/password", `{"new_password":"a new password"}`).status() == 400
@@ -1431,7 +1403,7 @@ test "a wrong old password, or a new one that joining would refuse, changes noth
 
 test "a new password that's the same as the old one is refused, and changes nothing" {
   with_server(() => {
-    ann = sign_up("ann")
+    ann = new_member("ann")
     same = change_password(ann, "ann password", "ann password")
     expect same.status() == 400 and same.text_at("error") == "bad_password"
     expect change_password(ann, "a wrong password", "a wrong password").status() == 403
@@ -1470,7 +1442,7 @@ test "a start doesn't give the manager her old password back" {
 
 test "of two changes and a login that use one password at once, just one change keeps its access" {
   with_server(() => {
-    clients = [sign_up("ann"), enter("/login", "ann")]
+    clients = [new_member("ann"), logged_in("ann")]
     replies = simulate(only: [], () => tasks.map_index(3, i => match i {
       2 => log_in("ann", "ann password")
       else => change_password(clients[i], "ann password", "new password {i}")
@@ -1486,32 +1458,26 @@ test "of two changes and a login that use one password at once, just one change 
   })
 }
 
-fn join(client: TestClient, name: Str, password: Str) -> Reply {
-  client.post("/join", json.object().put("name", name).put("password", password).finish())
-}
-
 fn expect_taken(reply: Reply) {
   expect reply.status() == 409 and reply.text_at("error") == "taken" and not reply.contains("token")
 }
 
 test "a retried join logs in, but only under a key and with the present password" {
   with_server(() => {
-    keyed = with_key(anonymous(), "k1")
-    (first, retry) = (join(keyed, "eva", "eva password"), join(keyed, "eva", "eva password"))
+    (first, retry) =
+      (join("eva", "eva password", key: "k1"), join("eva", "eva password", key: "k1"))
     for reply in [first, retry] {
       expect reply.status() == 200 and reply.text_at("id") == first.text_at("id")
       expect as_user("eva").with_login(reply).get("/routes").status() == 200
     }
 
-    for key in ["k1", "k2"] {
-      expect_taken(join(with_key(anonymous(), key), "eva", "another password"))
-    }
+    for key in ["k1", "k2"] { expect_taken(join("eva", "another password", key: key)) }
 
-    expect_taken(join(anonymous(), "eva", "eva password"))
+    expect_taken(join("eva", "eva password"))
 
     eva = as_user("eva").with_login(retry)
     expect change_password(eva, "eva password", "a new password").status() == 200
-    expect_taken(join(keyed, "eva", "eva password"))
+    expect_taken(join("eva", "eva password", key: "k1"))
   })
 }
 
@@ -1521,13 +1487,12 @@ test "under a key, a member's name gets in by joining just when it does by loggi
     main,
     settings: ["MANAGER_NAME=eva@example.com", "MANAGER_PASSWORD=eva password"],
     () => {
-      _ = sign_up("bob")
-      _ = change_password(sign_up("ann"), "ann password", "a new password")
+      _ = new_member("bob")
+      _ = change_password(new_member("ann"), "ann password", "a new password")
       name = each("ann", "ANN", " ann ", "bob", "eva@example.com")
       for password in ["ann password", "a new password", "bob password", "eva password", "x"] {
-        (joined, login) =
-          (join(with_key(anonymous(), "k1"), name, password), log_in(name, password))
-        unkeyed = join(anonymous(), name, password)
+        (joined, login) = (join(name, password, key: "k1"), log_in(name, password))
+        unkeyed = join(name, password)
         expect unkeyed.status() >= 400
         if login.status() == 200 {
           expect ["id", "name", "role"].all(field => joined.json_at(field) == login.json_at(field))
@@ -1542,9 +1507,8 @@ test "under a key, a member's name gets in by joining just when it does by loggi
 
 test "whatever fails, a join that's sent twice at once and then retried makes one account" {
   with_server(() => {
-    keyed = with_key(anonymous(), "k1")
-    replies = simulate(() => tasks.map_index(2, _ => join(keyed, "eva", "eva password")))
-    retry = join(keyed, "eva", "eva password")
+    replies = simulate(() => tasks.map_index(2, _ => join("eva", "eva password", key: "k1")))
+    retry = join("eva", "eva password", key: "k1")
     expect as_user("eva").with_login(retry).get("/routes").status() == 200
     for reply in replies {
       expect reply.end is not :status(409)
@@ -1555,12 +1519,12 @@ test "whatever fails, a join that's sent twice at once and then retried makes on
 
 test "a join that's retried as the password changes keeps no access" {
   with_server(() => {
-    eva = sign_up("eva")
+    eva = new_member("eva")
     (changed, joined) = simulate(
       only: [],
       () => tasks.all(
         () => change_password(eva, "eva password", "a new password"),
-        () => join(with_key(anonymous(), "k1"), "eva", "eva password"),
+        () => join("eva", "eva password", key: "k1"),
       ),
     )
 
@@ -1575,7 +1539,7 @@ test "a join that's retried as the password changes keeps no access" {
 
 // How long a guesser takes to try twelve passwords, sending them to these paths in turn.
 fn seconds_to_guess(name: Str, paths: [Str]) -> Int {
-  _ = sign_up(name)
+  _ = new_member(name)
   scenarios.wait(1h, jumps: 1)
   began = Clock.monotonic()
   for i in 0..12 {
@@ -1603,10 +1567,10 @@ fn set_up_customer(name: Str) -> Customer {
   password = "{name}-member password"
 
   // The password is changed back, so that the first change succeeds when it's replayed.
-  changed = change_password(sign_up("{name}-member"), password, "a new password")
+  changed = change_password(new_member("{name}-member"), password, "a new password")
   renewal =
     change_password(as_user("{name}-member").with_login(changed), "a new password", password)
-  (owner, member) = (planner(name), as_user("{name}-member").with_login(renewal))
+  (owner, member) = (new_planner(name), as_user("{name}-member").with_login(renewal))
   _ = marta.put("/corridors/caracas", caracas)
   for path in ["/previews", "/routes"] { _ = owner.post(path, route_json(name.lower_ascii())) }
   _ = owner.post("/routes", route_json("{name.lower_ascii()}-2", 420))
