@@ -7,6 +7,9 @@ import server/scenarios { Reply, TestClient, anonymous, as_user, kill, power_los
 import server/verbs { Verbs }
 import ./draft { Draft }
 import ./route_body { RouteBody }
+import ./scenes/helpers/bodies {
+  StationJson, a_to, b_to_a, calle_72, caracas, corridor_json, heroes, marly,
+}
 import ./scenes/helpers/people {
   change_password, join, log_in, logged_in, manager, new_member, new_planner, role_of, with_key,
 }
@@ -18,33 +21,28 @@ fn with_server(scene: fn()) {
   scenarios.run(main, settings: ["MANAGER_NAME=marta", "MANAGER_PASSWORD=marta password"], scene)
 }
 
-const caracas = `{"stations":[`
-  + `{"name":"heroes","bays":["1","2"],"run_seconds":0,"dwell_seconds":30},`
-  + `{"name":"calle-72","bays":["1"],"run_seconds":120,"dwell_seconds":40},`
-  + `{"name":"marly","bays":["1"],"run_seconds":200,"dwell_seconds":20}]}`
-
 test "only a manager saves a corridor" {
   with_server(() => {
-    expect anonymous().put("/corridors/caracas", caracas).status() == 401
-    expect new_member("ann").put("/corridors/caracas", caracas).status() == 403
-    expect manager().put("/corridors/caracas", caracas).status() == 201
-    expect manager().put("/corridors/caracas", caracas).status() == 200
+    expect anonymous().put("/corridors/caracas", caracas()).status() == 401
+    expect new_member("ann").put("/corridors/caracas", caracas()).status() == 403
+    expect manager().put("/corridors/caracas", caracas()).status() == 201
+    expect manager().put("/corridors/caracas", caracas()).status() == 200
   })
 }
 
 test "a corridor that makes no sense is refused" {
   with_server(() => {
     marta = manager()
-    for (right, wrong, field) in [
-      (`"marly"`, `"heroes"`, "stations"),
-      (`"marly"`, `"Marly"`, "stations[2].name"),
-      (`["1","2"]`, `["1","1"]`, "stations[0].bays"),
-      (`["1","2"]`, `[]`, "stations[0].bays"),
-      (`"run_seconds":0`, `"run_seconds":5`, "stations"),
-      (`"run_seconds":120`, `"run_seconds":0`, "stations"),
-      (`"dwell_seconds":40`, `"dwell_seconds":0`, "stations[1].dwell_seconds"),
+    for (stations, field) in [
+      ([heroes, calle_72, StationJson { ..marly, name: "heroes" }], "stations"),
+      ([heroes, calle_72, StationJson { ..marly, name: "Marly" }], "stations[2].name"),
+      ([StationJson { ..heroes, bays: ["1", "1"] }, calle_72, marly], "stations[0].bays"),
+      ([StationJson { ..heroes, bays: [] }, calle_72, marly], "stations[0].bays"),
+      ([StationJson { ..heroes, run_seconds: 5 }, calle_72, marly], "stations"),
+      ([heroes, StationJson { ..calle_72, run_seconds: 0 }, marly], "stations"),
+      ([heroes, StationJson { ..calle_72, dwell_seconds: 0 }, marly], "stations[1].dwell_seconds"),
     ] {
-      reply = marta.put("/corridors/caracas", caracas.replace(right, wrong))
+      reply = marta.put("/corridors/caracas", corridor_json(stations))
       expect reply.status() == 400 and reply.text_at("field") == field
     }
   })
@@ -52,11 +50,11 @@ test "a corridor that makes no sense is refused" {
 
 test "any member reads the corridors, even after a crash" {
   with_server(() => {
-    for name in ["suba", "caracas"] { _ = manager().put("/corridors/{name}", caracas) }
+    for name in ["suba", "caracas"] { _ = manager().put("/corridors/{name}", caracas()) }
     ann = new_member("ann")
     kill()
     start([])
-    expect ann.get("/corridors/caracas").body == caracas
+    expect ann.get("/corridors/caracas").body == caracas()
     expect ann.get("/corridors/americas").status() == 404
     expect anonymous().get("/corridors/caracas").status() == 401
 
@@ -84,7 +82,7 @@ test "only a manager says who is a planner" {
 // Starts a server that has the corridor, and passes the scene a planner called Ann.
 fn with_corridor(scene: fn(TestClient)) {
   with_server(() => {
-    expect manager().put("/corridors/caracas", caracas).status() == 201
+    expect manager().put("/corridors/caracas", caracas()).status() == 201
     scene(new_planner("ann"))
   })
 }
@@ -155,7 +153,12 @@ test "a second route takes a free bay, or else is shifted until it's clear" {
 
 test "with no greatest shift given, a route may be put back to the last second of a day" {
   with_corridor(ann => {
-    _ = manager().put("/corridors/caracas", caracas.replace(":40", ":1").replace(":20}", ":1}"))
+    brief_stops = corridor_json([
+      heroes,
+      StationJson { ..calle_72, dwell_seconds: 1 },
+      StationJson { ..marly, dwell_seconds: 1 },
+    ])
+    _ = manager().put("/corridors/caracas", brief_stops)
     stops: List<Text> = ["calle-72", "marly"]
     _ = ann.post("/routes", route_json("b1", 1, "00:00", "23:59:59", stops))
     daily = route_json("b2", 86_400, "00:00", "00:00", stops, max_shift: 86_398)
@@ -190,7 +193,8 @@ test "an all-day route's odd gap is shorter than its headway, or longer if a shi
 
 test "corridors that list the same bay share it" {
   with_corridor(ann => {
-    _ = manager().put("/corridors/branch", caracas.replace("heroes", "polo"))
+    polo = StationJson { ..heroes, name: "polo" }
+    _ = manager().put("/corridors/branch", corridor_json([polo, calle_72, marly]))
     _ = ann.post("/routes", route_json("b1"))
     reply = ann.post("/routes", route_json("c1", stops: ["polo", "calle-72"], corridor: "branch"))
     expect reply.int_at("shift_seconds") == 40
@@ -268,15 +272,12 @@ test "whatever fails, a timetable that was sent is kept, and a retry gets the sa
   })
 }
 
-const a_to_b = `{"stations":[`
-  + `{"name":"a","bays":["x"],"run_seconds":0,"dwell_seconds":30},`
-  + `{"name":"b","bays":["x"],"run_seconds":120,"dwell_seconds":30}]}`
-
-// Starts a server that has that corridor as c, and passes the scene Marta and the planner Ann.
+// Starts a server that has the corridor c, from a to b, and passes the scene Marta and the planner
+// Ann.
 fn with_a_to_b(scene: fn(TestClient, TestClient)) {
   with_server(() => {
     marta = manager()
-    expect marta.put("/corridors/c", a_to_b).status() == 201
+    expect marta.put("/corridors/c", a_to("b")).status() == 201
     scene(marta, new_planner("ann"))
   })
 }
@@ -361,9 +362,9 @@ test "a route runs at several frequencies, survives a crash, and is canceled as 
 
 test "a clash in one period shifts the whole route, or changes its bay all day" {
   with_a_to_b((marta, ann) => {
-    (bays, shift, bay, first) =
-      each((`["x"]`, 30, "x", "05:00:30"), (`["x","y"]`, 0, "y", "05:00:00"))
-    _ = marta.put("/corridors/c", a_to_b.replace(`["x"]`, bays))
+    bays: List<Text> = each(["x"], ["x", "y"])
+    (shift, bay, first) = if bays.size == 1 { (30, "x", "05:00:30") } else { (0, "y", "05:00:00") }
+    _ = marta.put("/corridors/c", a_to("b", bays, bays))
     noon = ann.post("/routes", old_form("noon", "12:00", "13:00", 600))
     expect noon.int_at("headway_seconds") == 600 and of_periods(noon, "trip_count") == [6]
 
@@ -482,7 +483,7 @@ test "a retried booking gets its first reply, though its corridor or one of its 
     if gone == "corridor" {
       expect marta.delete("/corridors/c").status() == 204
     } else {
-      expect marta.put("/corridors/c", a_to_b.replace(`"b"`, `"d"`)).status() == 200
+      expect marta.put("/corridors/c", a_to("d")).status() == 200
     }
 
     retry = with_key(ann, "k1").post("/routes", h13())
@@ -518,7 +519,7 @@ test "a key is only used up by a booking that succeeds, and is remembered after 
     keyed = with_key(ann, "k1")
     _ = marta.delete("/corridors/c")
     expect keyed.post("/routes", h13()).status() == 400
-    _ = marta.put("/corridors/c", a_to_b)
+    _ = marta.put("/corridors/c", a_to("b"))
     first = keyed.post("/routes", h13())
     expect first.status() == 201
 
@@ -533,13 +534,14 @@ type Layout = same | slower | crowded | reversed | without_b
 type Write = book | fill_bays | cancel | save(Layout) | remove_corridor | rename | rename_back
 type Writes = List<Write> where it.size <= 6
 
-fn corridor_json(layout: Layout) -> Text {
-  match layout {
-    :same => a_to_b
-    :slower => a_to_b.replace(":120", ":180")
-    :crowded => a_to_b.replace(":30", ":600")
-    :reversed => a_to_b.replace(`"a"`, `"d"`).replace(`"b"`, `"a"`).replace(`"d"`, `"b"`)
-    :without_b => a_to_b.replace(`"b"`, `"d"`)
+fn Layout.body(self) -> Text {
+  (a, b) = (StationJson { name: "a", run_seconds: 0 }, StationJson { name: "b" })
+  match self {
+    :same => a_to("b")
+    :slower => corridor_json([a, StationJson { ..b, run_seconds: 180 }])
+    :crowded => corridor_json([a, b].map(it => StationJson { ..it, dwell_seconds: 600 }))
+    :reversed => b_to_a()
+    :without_b => a_to("d")
   }
 }
 
@@ -549,7 +551,7 @@ fn request_for(write: Write, marta: TestClient, ann: TestClient) -> scenarios.Ca
     :fill_bays =>
       marta.new_request("POST", "/routes", route_json("full", 30, stops: ["a", "b"], corridor: "c"))
     :cancel => ann.new_request("DELETE", "/routes/h13", "")
-    :save(layout) => marta.new_request("PUT", "/corridors/c", corridor_json(layout))
+    :save(layout) => marta.new_request("PUT", "/corridors/c", layout.body())
     :remove_corridor => marta.new_request("DELETE", "/corridors/c", "")
     :rename => marta.new_request("POST", "/corridors/c/rename-bay", rename_json("x", "north"))
     :rename_back => marta.new_request("POST", "/corridors/c/rename-bay", rename_json("north", "x"))
@@ -625,8 +627,12 @@ test "a trip past midnight is checked against the next day's service, whichever 
 
 test "a trip that lasts for days is checked against the service of the day that it arrives" {
   with_corridor(ann => {
-    _ = manager()
-      .put("/corridors/long", caracas.replace(":120", ":86400").replace(":200", ":86400"))
+    a_day_apart = corridor_json([
+      heroes,
+      StationJson { ..calle_72, run_seconds: 86_400 },
+      StationJson { ..marly, run_seconds: 86_400 },
+    ])
+    _ = manager().put("/corridors/long", a_day_apart)
     _ = ann.post("/routes", route_json("b1"))
     slow = route_json("slow", 600, "05:06", "05:07", ["heroes", "marly"], 0, "long")
     expect ann.post("/routes", slow).json_at("collision")
@@ -658,7 +664,8 @@ test "nearby means within half of the headway, and within ten minutes" {
     expect ann.post("/routes", route_json("b1", 27)).int_at("nearby.headway_seconds") == 40
     expect ann.post("/routes", route_json("b1", 26)).json_at("nearby") == "null"
 
-    _ = manager().put("/corridors/caracas", caracas.replace(`:40`, `:3600`))
+    hour_long_stop = StationJson { ..calle_72, dwell_seconds: 3_600 }
+    _ = manager().put("/corridors/caracas", corridor_json([heroes, hour_long_stop, marly]))
     expect ann.post("/routes", route_json("b1", 3_000)).int_at("nearby.headway_seconds") == 3_600
     expect ann.post("/routes", route_json("b1", 2_999)).json_at("nearby") == "null"
   })
@@ -734,18 +741,23 @@ test "a corridor only changes in ways that leave its timetables as they are" {
     marta = manager()
     _ = ann.post("/routes", route_json("local"))
     _ = ann.post("/routes", route_json("express", stops: ["heroes", "marly"]))
-    for (was, now, stranded) in [
-      (`["1","2"]`, `["1"]`, `["express"]`),
-      (`"dwell_seconds":40`, `"dwell_seconds":41`, `["local"]`),
-      (`"run_seconds":200`, `"run_seconds":199`, `["express","local"]`),
+    for (stations, stranded) in [
+      ([StationJson { ..heroes, bays: ["1"] }, calle_72, marly], `["express"]`),
+      ([heroes, StationJson { ..calle_72, dwell_seconds: 41 }, marly], `["local"]`),
+      ([heroes, calle_72, StationJson { ..marly, run_seconds: 199 }], `["express","local"]`),
     ] {
-      reply = marta.put("/corridors/caracas", caracas.replace(was, now))
+      reply = marta.put("/corridors/caracas", corridor_json(stations))
       expect reply.status() == 409 and reply.json_at("routes") == stranded
     }
 
     expect marta.delete("/corridors/caracas").text_at("error") == "in_use"
-    expect ann.get("/corridors/caracas").body == caracas
-    expect marta.put("/corridors/caracas", caracas.replace(`["1"]`, `["0","1"]`)).status() == 200
+    expect ann.get("/corridors/caracas").body == caracas()
+    more_bays = corridor_json([
+      heroes,
+      StationJson { ..calle_72, bays: ["0", "1"] },
+      StationJson { ..marly, bays: ["0", "1"] },
+    ])
+    expect marta.put("/corridors/caracas", more_bays).status() == 200
 
     for name in ["local", "express"] { _ = ann.delete("/routes/{name}") }
     expect ann.delete("/corridors/caracas").status() == 403
@@ -757,7 +769,7 @@ test "a corridor only changes in ways that leave its timetables as they are" {
 test "if a corridor changes as a route is booked, the route has its new times or stops the change" {
   with_corridor(ann => {
     marta = manager()
-    slower = caracas.replace(`"run_seconds":120`, `"run_seconds":180`)
+    slower = corridor_json([heroes, StationJson { ..calle_72, run_seconds: 180 }, marly])
     replies = simulate(only: [], () => tasks.map_index(2, i => {
       if i == 0 {
         ann.post("/routes", route_json("b1"))
@@ -771,21 +783,16 @@ test "if a corridor changes as a route is booked, the route has its new times or
   })
 }
 
-// The corridor from a to b, with these bays at a, and x and y at b.
-fn with_bays_at_a(bays: Str) -> Text {
-  a_to_b
-    .replace(`["x"],"run_seconds":0`, bays + `,"run_seconds":0`)
-    .replace(`["x"],"run_seconds":120`, `["x","y"],"run_seconds":120`)
-}
-
 fn every_five_minutes(name: Str, corridor: Str = "c", max_shift: Int = 86_399) -> Text {
   route_json(name, stops: ["a", "b"], max_shift: max_shift, corridor: corridor)
 }
 
+const x_and_y: List<Text> = ["x", "y"]
+
 // Both of c's stations have the bays x and y, and Ann's route "one" uses x at both.
 fn with_x_in_use(scene: fn(TestClient, TestClient)) {
   with_a_to_b((marta, ann) => {
-    expect marta.put("/corridors/c", with_bays_at_a(`["x","y"]`)).status() == 200
+    expect marta.put("/corridors/c", a_to("b", x_and_y, x_and_y)).status() == 200
     expect shift_and_bays(ann.post("/routes", every_five_minutes("one"))) == "0 x x"
     scene(marta, ann)
   })
@@ -813,7 +820,7 @@ test "a renamed bay keeps its place and its routes, even after a crash" {
   with_x_in_use((marta, ann) => {
     booked = ann.get("/routes/one").body
     reply = rename(marta)
-    expect reply.status() == 200 and reply.body == with_bays_at_a(`["north","y"]`)
+    expect reply.status() == 200 and reply.body == a_to("b", ["north", "y"], x_and_y)
     for _ in 0..2 {
       expect ann.get("/corridors/c").body == reply.body
       one = ann.get("/routes/one")
@@ -864,7 +871,7 @@ test "a bay's old name is free, so two bays can swap names" {
       expect rename(marta, bay, new_name).status() == 200
     }
 
-    expect ann.get("/corridors/c").body == with_bays_at_a(`["y","x"]`)
+    expect ann.get("/corridors/c").body == a_to("b", ["y", "x"], x_and_y)
     expect shift_and_bays(ann.get("/routes/one")) == "0 y x"
     expect shift_and_bays(ann.get("/routes/two")) == "0 x y"
   })
@@ -893,7 +900,7 @@ test "a rename that's refused changes nothing" {
 test "saving a corridor doesn't rename a bay that's in use" {
   with_x_in_use((marta, _) => {
     renamed = rename(marta)
-    undone = marta.put("/corridors/c", with_bays_at_a(`["x","y"]`))
+    undone = marta.put("/corridors/c", a_to("b", x_and_y, x_and_y))
     expect undone.status() == 409 and undone.text_at("error") == "in_use"
     expect undone.json_at("routes") == `["one"]`
     expect marta.put("/corridors/c", renamed.body).status() == 200
@@ -902,14 +909,14 @@ test "saving a corridor doesn't rename a bay that's in use" {
 
 test "a bay that corridors share is still one bay after a rename" {
   with_x_in_use((marta, ann) => {
-    _ = marta.put("/corridors/branch", with_bays_at_a(`["x"]`))
-    _ = marta.put("/corridors/back", with_bays_at_a(`["south"]`))
+    _ = marta.put("/corridors/branch", a_to("b", ["x"], x_and_y))
+    _ = marta.put("/corridors/back", a_to("b", ["south"], x_and_y))
     expect shift_and_bays(ann.post("/routes", every_five_minutes("two", "branch"))) == "30 x x"
     expect rename(marta, new_name: "south").text_at("field") == "new_name"
     expect rename(marta, bay: "south").text_at("field") == "bay"
 
     expect rename(marta).status() == 200
-    expect ann.get("/corridors/branch").body == with_bays_at_a(`["north"]`)
+    expect ann.get("/corridors/branch").body == a_to("b", ["north"], x_and_y)
     expect shift_and_bays(ann.get("/routes/two")) == "30 north x"
     expect shift_and_bays(ann.post("/routes", every_five_minutes("three", "branch")))
       == "60 north x"
@@ -918,16 +925,20 @@ test "a bay that corridors share is still one bay after a rename" {
 
 test "whatever fails, a rename happens whole or not at all, and a retry finishes it" {
   with_x_in_use((marta, ann) => {
-    _ = marta.put("/corridors/branch", with_bays_at_a(`["x"]`))
+    _ = marta.put("/corridors/branch", a_to("b", ["x"], x_and_y))
     _ = ann.post("/routes", every_five_minutes("two", "branch"))
     paths = ["/corridors/c", "/corridors/branch", "/routes"]
     before = paths.map(path => ann.get(path).body)
-    renamed = [with_bays_at_a(`["north","y"]`), with_bays_at_a(`["north"]`), with_north(before[2])]
+    renamed = [
+      a_to("b", ["north", "y"], x_and_y),
+      a_to("b", ["north"], x_and_y),
+      with_north(before[2]),
+    ]
 
     reply = simulate(() => rename(with_key(marta, "k1")))
     after = paths.map(path => ann.get(path).body)
     expect after == renamed or after == before and reply.end is not :status(200)
-    expect marta.put("/corridors/d", a_to_e()).status() == if after == renamed { 409 } else { 201 }
+    expect marta.put("/corridors/d", a_to("e")).status() == if after == renamed { 409 } else { 201 }
 
     expect rename(with_key(marta, "k1")).body == renamed[0]
     expect paths.map(path => ann.get(path).body) == renamed
@@ -936,7 +947,7 @@ test "whatever fails, a rename happens whole or not at all, and a retry finishes
 
 test "a route that's booked during a rename ends up with the new name, in a slot of its own" {
   with_x_in_use((marta, ann) => {
-    _ = marta.put("/corridors/branch", with_bays_at_a(`["x"]`))
+    _ = marta.put("/corridors/branch", a_to("b", ["x"], x_and_y))
     (renamed, booked) = simulate(
       only: [],
       () => tasks.all(
@@ -973,15 +984,11 @@ test "a booking that's retried after a rename gets its first reply, with the old
   })
 }
 
-fn a_to_e(bays_at_a: Str = `["x"]`) -> Text {
-  a_to_b.replace(`"b"`, `"e"`).replace(`["x"],"run_seconds":0`, bays_at_a + `,"run_seconds":0`)
-}
-
 // The corridors c and d share x at a, where Ann's route "one" stops. It passes the scene Marta, Ann
 // and the planner Bob.
 fn with_shared_x(scene: fn(TestClient, TestClient, TestClient)) {
   with_a_to_b((marta, ann) => {
-    expect marta.put("/corridors/d", a_to_e()).status() == 201
+    expect marta.put("/corridors/d", a_to("e")).status() == 201
     expect shift_and_bays(ann.post("/routes", every_five_minutes("one"))) == "0 x x"
     scene(marta, ann, new_planner("bob"))
   })
@@ -1000,12 +1007,12 @@ test "an old copy of a corridor doesn't split a renamed bay, even after a crash"
     power_loss()
     start([])
     for name in ["d", "f"] {
-      expect_renamed(marta.put("/corridors/{name}", a_to_e()), "a", "x")
+      expect_renamed(marta.put("/corridors/{name}", a_to("e")), "a", "x")
     }
 
     expect marta.get("/corridors/f").status() == 404
 
-    in_use = marta.put("/corridors/c", a_to_b)
+    in_use = marta.put("/corridors/c", a_to("b"))
     expect in_use.status() == 409 and in_use.text_at("error") == "in_use"
     expect in_use.json_at("routes") == `["one"]`
 
@@ -1017,10 +1024,10 @@ test "an old copy of a corridor doesn't split a renamed bay, even after a crash"
 test "a name stays retired until a rename gives it to a bay again" {
   with_shared_x((marta, _, bob) => {
     expect rename(marta).status() == 200 and rename(marta, "north", "south").status() == 200
-    expect_renamed(marta.put("/corridors/d", a_to_e(`["south","north","x"]`)), "a", "north")
-    expect marta.put("/corridors/d", a_to_e(`["south","spare"]`)).status() == 200
+    expect_renamed(marta.put("/corridors/d", a_to("e", ["south", "north", "x"])), "a", "north")
+    expect marta.put("/corridors/d", a_to("e", ["south", "spare"])).status() == 200
     expect marta.post("/corridors/d/rename-bay", rename_json("spare", "x")).status() == 200
-    expect marta.put("/corridors/c", a_to_e(`["south","x"]`).replace(`"e"`, `"b"`)).status() == 200
+    expect marta.put("/corridors/c", a_to("b", ["south", "x"])).status() == 200
     expect shift_and_bays(bob.post("/routes", two_on_d())) == "0 x x"
   })
 }
@@ -1028,10 +1035,10 @@ test "a name stays retired until a rename gives it to a bay again" {
 test "a name is retired at just its station, though no route used it and its corridors have gone" {
   with_a_to_b((marta, _) => {
     expect marta.post("/corridors/c/rename-bay", rename_json(station: "b")).status() == 200
-    expect_renamed(marta.put("/corridors/c", a_to_b), "b", "x")
+    expect_renamed(marta.put("/corridors/c", a_to("b")), "b", "x")
     expect rename(marta).status() == 200 and marta.delete("/corridors/c").status() == 204
-    expect_renamed(marta.put("/corridors/c", a_to_b), "a", "x")
-    expect_renamed(marta.put("/corridors/c", corridor_json(:reversed)), "b", "x")
+    expect_renamed(marta.put("/corridors/c", a_to("b")), "a", "x")
+    expect_renamed(marta.put("/corridors/c", b_to_a()), "b", "x")
   })
 }
 
@@ -1039,12 +1046,12 @@ test "a corridor that's saved during a rename is either renamed too, or refused"
   with_a_to_b((marta, _) => {
     (renamed, saved) = simulate(
       only: [],
-      () => tasks.all(() => rename(marta), () => marta.put("/corridors/d", a_to_e())),
+      () => tasks.all(() => rename(marta), () => marta.put("/corridors/d", a_to("e"))),
     )
 
     expect renamed.status() == 200
     if saved.status() == 201 {
-      expect marta.get("/corridors/d").body == a_to_e(`["north"]`)
+      expect marta.get("/corridors/d").body == a_to("e", ["north"])
     } else {
       expect_renamed(saved, "a", "x")
       expect marta.get("/corridors/d").status() == 404
@@ -1056,12 +1063,9 @@ test "a corridor that's saved during a rename is either renamed too, or refused"
 // packed.
 fn long_route(marta: TestClient) -> Text {
   stops = List.filled_by(20, i => "s{i}")
-  stations = stops.map(name => {
-    run = if name == "s0" { 0 } else { 120 }
-    "\{\"name\":\"{name}\",\"bays\":[\"x\"],\"run_seconds\":{run},\"dwell_seconds\":30}"
-  })
-
-  expect marta.put("/corridors/long", `{"stations":[` + stations.join(",") + "]}").status() == 201
+  stations =
+    stops.map(name => StationJson { name, run_seconds: if name == "s0" { 0 } else { 120 } })
+  expect marta.put("/corridors/long", corridor_json(stations)).status() == 201
   route_json("long", stops: stops, corridor: "long")
 }
 
@@ -1119,7 +1123,7 @@ fn either_release() -> u8 {
 test "a retry gets the whole reply that an older release kept, and its bays' names can be retired" {
   variables = ["RELEASE=older", "MANAGER_NAME=marta", "MANAGER_PASSWORD=marta password"]
   scenarios.run(either_release, settings: variables, () => {
-    (marta, bob, corridor) = (manager(), new_planner("bob"), a_to_e(`["north"]`))
+    (marta, bob, corridor) = (manager(), new_planner("bob"), a_to("e", ["north"]))
     _ = marta.put("/corridors/d", corridor)
     route = long_route(marta)
     first = with_key(bob, "k1").post("/routes", route)
@@ -1216,7 +1220,7 @@ test "a replaced manager's token has only a member's rights, and her routes stay
       restart_naming(name)
       expect marta.get("/routes/h13").body == booked.body
       expect marta.delete("/routes/h13").status() == 403
-      expect marta.put("/corridors/c", a_to_b).status() == 403
+      expect marta.put("/corridors/c", a_to("b")).status() == 403
       expect marta.put("/planners/ann", "").status() == 403
       power_loss()
     }
@@ -1323,7 +1327,7 @@ test "a new manager's pages name just those who can book, and he can remove each
 ) {
   with_server(() => {
     marta = manager()
-    _ = marta.put("/corridors/c", a_to_b)
+    _ = marta.put("/corridors/c", a_to("b"))
     var clients: List<TestClient> = [marta], expected = List<Text>()
     for i, standing in standings {
       name = "p{9 - i}"
@@ -1571,14 +1575,14 @@ fn set_up_customer(name: Str) -> Customer {
   renewal =
     change_password(as_user("{name}-member").with_login(changed), "a new password", password)
   (owner, member) = (new_planner(name), as_user("{name}-member").with_login(renewal))
-  _ = marta.put("/corridors/caracas", caracas)
+  _ = marta.put("/corridors/caracas", caracas())
   for path in ["/previews", "/routes"] { _ = owner.post(path, route_json(name.lower_ascii())) }
   _ = owner.post("/routes", route_json("{name.lower_ascii()}-2", 420))
-  _ = marta.put("/corridors/c", a_to_b)
+  _ = marta.put("/corridors/c", a_to("b"))
   peaks = periods_json("{name.lower_ascii()}-3", ["06:00-09:00/300", "16:00-19:00/300"])
   for path in ["/previews", "/routes"] { _ = owner.post(path, peaks) }
   for (bay, new_name) in [("x", "north"), ("north", "x")] { _ = rename(marta, bay, new_name) }
-  _ = marta.put("/corridors/spare", caracas)
+  _ = marta.put("/corridors/spare", caracas())
   _ = marta.delete("/corridors/spare")
   _ = marta.delete("/planners/{name}-member")
   _ = marta.get("/planners")
