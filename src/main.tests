@@ -8,7 +8,8 @@ import server/verbs { Verbs }
 import ./draft { Draft }
 import ./route_body { RouteBody }
 import ./scenes/helpers/bodies {
-  StationJson, a_to, b_to_a, calle_72, caracas, corridor_json, heroes, marly,
+  Line, on_c, on_caracas, on_d, rename_json, StationJson, a_to, b_to_a, calle_72, caracas,
+  corridor_json, heroes, marly,
 }
 import ./scenes/helpers/people {
   change_password, join, log_in, logged_in, manager, new_member, new_planner, role_of, with_key,
@@ -87,29 +88,9 @@ fn with_corridor(scene: fn(TestClient)) {
   })
 }
 
-fn route_json(
-  name: Str,
-  headway: Int = 300,
-  from: Str = "05:00",
-  until: Str = "23:00",
-  stops: List<Text> = ["heroes", "calle-72", "marly"],
-  max_shift: Int = 86_399,
-  corridor: Str = "caracas",
-) -> Text {
-  json.object()
-    .put("name", name)
-    .put("corridor", corridor)
-    .put("stops", stops)
-    .put("headway_seconds", headway)
-    .put("from", from)
-    .put("until", until)
-    .put("max_shift_seconds", max_shift)
-    .finish()
-}
-
 test "a planner gets a timetable, which survives a crash" {
   with_corridor(ann => {
-    reply = ann.post("/routes", route_json("b1", stops: ["heroes", "marly"]))
+    reply = ann.post("/routes", on_caracas.stopping_at(["heroes", "marly"]).route("b1"))
     expect reply.status() == 201
     expect reply.body
       == `{"name":"b1","corridor":"caracas","from":"05:00:00","until":"23:00:00",`
@@ -123,14 +104,14 @@ test "a planner gets a timetable, which survives a crash" {
     kill()
     start([])
     expect ann.get("/routes/b1").body == reply.body
-    expect ann.post("/routes", route_json("b1")).text_at("error") == "name_taken"
+    expect ann.post("/routes", on_caracas.route("b1")).text_at("error") == "name_taken"
   })
 }
 
 test "a taken name, and a change to a manager's role, are each refused with a sentence" {
   with_corridor(ann => {
-    _ = ann.post("/routes", route_json("b1"))
-    taken = ann.post("/routes", route_json("b1"))
+    _ = ann.post("/routes", on_caracas.route("b1"))
+    taken = ann.post("/routes", on_caracas.route("b1"))
     expect taken.status() == 409 and taken.text_at("error") == "name_taken"
     expect taken.text_at("message") == "A route with this name is already booked."
 
@@ -143,11 +124,11 @@ test "a taken name, and a change to a manager's role, are each refused with a se
 
 test "a second route takes a free bay, or else is shifted until it's clear" {
   with_corridor(ann => {
-    _ = ann.post("/routes", route_json("b1"))
-    express = ann.post("/routes", route_json("b2", stops: ["heroes", "marly"]))
+    _ = ann.post("/routes", on_caracas.route("b1"))
+    express = ann.post("/routes", on_caracas.stopping_at(["heroes", "marly"]).route("b2"))
     expect express.int_at("shift_seconds") == 0 and express.text_at("stops.0.bay") == "2"
-    expect ann.post("/routes", route_json("b3", 600, max_shift: 39)).status() == 409
-    expect ann.post("/routes", route_json("b3", 600)).int_at("shift_seconds") == 40
+    expect ann.post("/routes", on_caracas.route("b3", 600, max_shift: 39)).status() == 409
+    expect ann.post("/routes", on_caracas.route("b3", 600)).int_at("shift_seconds") == 40
   })
 }
 
@@ -159,32 +140,37 @@ test "with no greatest shift given, a route may be put back to the last second o
       StationJson { ..marly, dwell_seconds: 1 },
     ])
     _ = manager().put("/corridors/caracas", brief_stops)
-    stops: List<Text> = ["calle-72", "marly"]
-    _ = ann.post("/routes", route_json("b1", 1, "00:00", "23:59:59", stops))
-    daily = route_json("b2", 86_400, "00:00", "00:00", stops, max_shift: 86_398)
-    expect ann.post("/routes", daily).status() == 409
-    reply = ann.post("/routes", daily.replace(`,"max_shift_seconds":86398`, ""))
-    expect reply.int_at("shift_seconds") == 86_399
+    line = on_caracas.stopping_at(["calle-72", "marly"])
+    _ = ann.post("/routes", line.route("b1", 1, "00:00", "23:59:59"))
+    expect ann.post("/routes", line.route("b2", 86_400, "00:00", "00:00", max_shift: 86_398))
+        .status()
+      == 409
+    for (path, max_shift) in [("/previews", some(86_399)), ("/routes", none)] {
+      reply = ann.post(path, line.route("b2", 86_400, "00:00", "00:00", max_shift))
+      expect reply.int_at("shift_seconds") == 86_399
+    }
   })
 }
 
 test "a route is put back by less than one headway, even if its greatest shift is more" {
   with_corridor(ann => {
     // This fills Calle 72 until 05:10, so a shift of two headways would be clear of it.
-    _ = ann.post("/routes", route_json("early", 40, "04:00", "05:10"))
-    expect ann.post("/routes", route_json("b1", 300, max_shift: 900)).text_at("error") == "no_room"
-    expect ann.post("/routes", route_json("b1", 300, from: "05:10")).int_at("shift_seconds") == 0
+    _ = ann.post("/routes", on_caracas.route("early", 40, "04:00", "05:10"))
+    expect ann.post("/routes", on_caracas.route("b1", 300, max_shift: 900)).text_at("error")
+      == "no_room"
+    expect ann.post("/routes", on_caracas.route("b1", 300, from: "05:10")).int_at("shift_seconds")
+      == 0
   })
 }
 
 test "an all-day route's odd gap is shorter than its headway, or longer if a shift costs it a trip" {
   with_corridor(ann => {
-    all_day = route_json("b1", 420, "00:00", "00:00")
+    all_day = on_caracas.route("b1", 420, "00:00", "00:00")
     unshifted = ann.post("/previews", all_day)
     expect unshifted.text_at("stops.0.last.departs") == "23:55:00"
     expect unshifted.text_at("stops.0.first.departs") == "00:00:00"
 
-    _ = ann.post("/routes", route_json("night", 40, "00:00", "00:05"))
+    _ = ann.post("/routes", on_caracas.route("night", 40, "00:00", "00:05"))
     shifted = ann.post("/routes", all_day)
     expect shifted.text_at("stops.0.last.departs") == "23:53:20"
     expect shifted.text_at("stops.0.first.departs") == "00:05:20"
@@ -195,28 +181,29 @@ test "corridors that list the same bay share it" {
   with_corridor(ann => {
     polo = StationJson { ..heroes, name: "polo" }
     _ = manager().put("/corridors/branch", corridor_json([polo, calle_72, marly]))
-    _ = ann.post("/routes", route_json("b1"))
-    reply = ann.post("/routes", route_json("c1", stops: ["polo", "calle-72"], corridor: "branch"))
+    _ = ann.post("/routes", on_caracas.route("b1"))
+    reply =
+      ann.post("/routes", Line { corridor: "branch", stops: ["polo", "calle-72"] }.route("c1"))
     expect reply.int_at("shift_seconds") == 40
   })
 }
 
 test "only a planner books, and only what makes sense" {
   with_corridor(ann => {
-    expect new_member("bo").post("/routes", route_json("b1")).status() == 403
+    expect new_member("bo").post("/routes", on_caracas.route("b1")).status() == 403
     for (body, field) in [
-      (route_json("B 1"), "name"),
-      (route_json("b1", corridor: "suba"), "corridor"),
-      (route_json("b1", stops: ["heroes"]), "stops"),
-      (route_json("b1", stops: ["marly", "heroes"]), "stops[1]"),
-      (route_json("b1", 0), "headway_seconds"),
-      (route_json("b1", from: "25:00"), "from"),
-      (route_json("b1", until: "23:00:00.5"), "until"),
-      (route_json("b1", from: "24:00"), "from"),
-      (route_json("b1", until: "24:01"), "until"),
-      (route_json("b1", until: "24:00:01"), "until"),
-      (route_json("b1", until: "24:00:00.5"), "until"),
-      (route_json("b1", max_shift: -1), "max_shift_seconds"),
+      (on_caracas.route("B 1"), "name"),
+      (Line { ..on_caracas, corridor: "suba" }.route("b1"), "corridor"),
+      (on_caracas.stopping_at(["heroes"]).route("b1"), "stops"),
+      (on_caracas.stopping_at(["marly", "heroes"]).route("b1"), "stops[1]"),
+      (on_caracas.route("b1", 0), "headway_seconds"),
+      (on_caracas.route("b1", from: "25:00"), "from"),
+      (on_caracas.route("b1", until: "23:00:00.5"), "until"),
+      (on_caracas.route("b1", from: "24:00"), "from"),
+      (on_caracas.route("b1", until: "24:01"), "until"),
+      (on_caracas.route("b1", until: "24:00:01"), "until"),
+      (on_caracas.route("b1", until: "24:00:00.5"), "until"),
+      (on_caracas.route("b1", max_shift: -1), "max_shift_seconds"),
     ] {
       reply = ann.post("/routes", body)
       expect reply.status() == 400 and reply.text_at("field") == field
@@ -229,7 +216,7 @@ test "planners who book at the same time get different slots, or are refused" {
   with_corridor(ann => {
     planners = [ann, new_planner("bo"), new_planner("cy")]
     replies = simulate(only: [], () => {
-      tasks.map_index(3, i => planners[i].post("/routes", route_json("b{i}", 100)))
+      tasks.map_index(3, i => planners[i].post("/routes", on_caracas.route("b{i}", 100)))
     })
 
     expect replies.map(reply => reply.status()).sorted() == [201, 201, 409]
@@ -242,7 +229,7 @@ test "of planners who ask for one name at the same time, just one gets it" {
   with_corridor(ann => {
     planners = [ann, new_planner("bo")]
     replies = simulate(only: [], () => {
-      tasks.map_index(2, i => planners[i].post("/routes", route_json("b1", 300 + 300 * i)))
+      tasks.map_index(2, i => planners[i].post("/routes", on_caracas.route("b1", 300 + 300 * i)))
     })
 
     [won, lost] = replies.sorted_by(reply => reply.status()) else panic("there are two replies")
@@ -252,7 +239,7 @@ test "of planners who ask for one name at the same time, just one gets it" {
 }
 
 fn book_once(client: TestClient, name: Str) -> Reply {
-  with_key(client, name).post("/routes", route_json(name, 100))
+  with_key(client, name).post("/routes", on_caracas.route(name, 100))
 }
 
 // This runs with a crash, a power loss, a full disk or a failed sync at each write in turn.
@@ -282,52 +269,30 @@ fn with_a_to_b(scene: fn(TestClient, TestClient)) {
   })
 }
 
-fn h13(until: Str = "23:00") -> Text {
-  route_json("h13", until: until, stops: ["a", "b"], corridor: "c")
-}
-
 test "hours that end at 24:00 are the same as those that end at 00:00" {
   with_a_to_b((_, ann) => {
     until = each("24:00", "24:00:00")
-    expected = ann.post("/previews", h13(until: "00:00")).body
-    expect ann.post("/previews", h13(until)).body == expected
+    expected = ann.post("/previews", on_c.route("h13", until: "00:00")).body
+    expect ann.post("/previews", on_c.route("h13", until: until)).body == expected
 
-    all_day = h13(until).replace("05:00", "00:00")
+    all_day = on_c.route("h13", from: "00:00", until: until)
     expect ann.post("/previews", all_day).int_at("trip_count") == 288
 
-    reply = ann.post("/routes", h13(until))
+    reply = ann.post("/routes", on_c.route("h13", until: until))
     expect reply.status() == 201 and reply.body == expected
     expect reply.text_at("until") == "00:00:00" and reply.int_at("trip_count") == 228
     expect reply.text_at("stops.0.last.departs") == "23:55:00"
   })
 }
 
-// A route from a to b. Each period is written as in "05:00-09:00/240".
-fn periods_json(name: Str, periods: [Str], more: Str = "") -> Text {
-  listed = periods.map(period => {
-    [from, until, headway] =
-      period.replace("/", "-").split('-').list() else panic("this isn't a period")
-    "\{\"from\":\"{from}\",\"until\":\"{until}\",\"headway_seconds\":{headway}}"
-  })
-
-  `{"name":"`
-    + name
-    + `","corridor":"c","stops":["a","b"],"periods":[`
-    + listed.join(",")
-    + "]"
-    + more
-    + "}"
-}
-
-fn old_form(name: Str, from: Str, until: Str, headway: Int) -> Text {
-  route_json(name, headway, from, until, ["a", "b"], corridor: "c")
-}
-
 fn day_route() -> Text {
-  periods_json("day", ["05:00-09:00/240", "09:00-16:00/600", "16:00-20:00/240", "20:00-24:00/720"])
+  on_c.route_with_periods("day", [
+    ("05:00", "09:00", 240),
+    ("09:00", "16:00", 600),
+    ("16:00", "20:00", 240),
+    ("20:00", "24:00", 720),
+  ])
 }
-
-const unshifted_only = `,"max_shift_seconds":0`
 
 // One field of each of the periods that are at this path.
 fn of_periods(reply: Reply, field: Str, path: Str = "periods") -> List<Int> {
@@ -365,7 +330,7 @@ test "a clash in one period shifts the whole route, or changes its bay all day" 
     bays: List<Text> = each(["x"], ["x", "y"])
     (shift, bay, first) = if bays.size == 1 { (30, "x", "05:00:30") } else { (0, "y", "05:00:00") }
     _ = marta.put("/corridors/c", a_to("b", bays, bays))
-    noon = ann.post("/routes", old_form("noon", "12:00", "13:00", 600))
+    noon = ann.post("/routes", on_c.route("noon", 600, "12:00", "13:00"))
     expect noon.int_at("headway_seconds") == 600 and of_periods(noon, "trip_count") == [6]
 
     reply = ann.post("/routes", day_route())
@@ -380,19 +345,27 @@ test "a clash in one period shifts the whole route, or changes its bay all day" 
 
 test "no trip starts in a break, so another route may use it" {
   with_a_to_b((_, ann) => {
-    peak = ann.post("/routes", periods_json("peak", ["06:00-09:00/300", "16:00-19:00/300"]))
+    peak = ann.post("/routes", on_c.route_with_periods("peak", [
+      ("06:00", "09:00", 300),
+      ("16:00", "19:00", 300),
+    ]))
     expect peak.int_at("trip_count") == 72 and departure(ann, "peak", 36) == "16:00:00"
-    expect ann.post("/routes", periods_json("mid", ["09:00-16:00/300"])).int_at("shift_seconds")
+    expect ann.post("/routes", on_c.route_with_periods("mid", [("09:00", "16:00", 300)]))
+        .int_at("shift_seconds")
       == 0
   })
 }
 
 test "a period after midnight is checked against the next day's service" {
   with_a_to_b((_, ann) => {
-    _ = ann.post("/routes", periods_json("early", ["02:00-02:01/600"]))
+    _ = ann.post("/routes", on_c.route_with_periods("early", [("02:00", "02:01", 600)]))
     reply = ann.post(
       "/routes",
-      periods_json("night", ["22:00-01:00/600", "01:00-04:00/1800"], unshifted_only),
+      on_c.route_with_periods(
+        "night",
+        [("22:00", "01:00", 600), ("01:00", "04:00", 1_800)],
+        max_shift: 0,
+      ),
     )
     expect reply.status() == 409 and ann.get("/routes/night").status() == 404
     expect reply.json_at("collision")
@@ -407,11 +380,11 @@ test "a period after midnight is checked against the next day's service" {
 
 test "a route's own buses are kept apart where its periods meet" {
   with_a_to_b((_, ann) => {
-    periods = ["05:00-05:10:10/300", "05:10:10-06:00/600"]
-    shifted = ann.post("/previews", periods_json("own", periods))
+    periods = [("05:00", "05:10:10", 300), ("05:10:10", "06:00", 600)]
+    shifted = ann.post("/previews", on_c.route_with_periods("own", periods))
     expect shifted.int_at("shift_seconds") == 10 and of_periods(shifted, "trip_count") == [2, 5]
 
-    refused = ann.post("/previews", periods_json("own", periods, unshifted_only))
+    refused = ann.post("/previews", on_c.route_with_periods("own", periods, max_shift: 0))
     expect refused.status() == 409
     expect refused.json_at("collision")
       == `{"station":"a","bay":"x","at":"05:09:40",`
@@ -422,8 +395,11 @@ test "a route's own buses are kept apart where its periods meet" {
 
 test "an offer may change a period that has no clash, so as to allow a longer shift" {
   with_a_to_b((_, ann) => {
-    _ = ann.post("/routes", periods_json("pair", ["12:00-12:01/30"]))
-    reply = ann.post("/routes", periods_json("r", ["05:00-06:00/60", "12:00-13:00/600"]))
+    _ = ann.post("/routes", on_c.route_with_periods("pair", [("12:00", "12:01", 30)]))
+    reply = ann.post("/routes", on_c.route_with_periods("r", [
+      ("05:00", "06:00", 60),
+      ("12:00", "13:00", 600),
+    ]))
     expect reply.status() == 409 and reply.text_at("collision.station") == "a"
     expect reply.text_at("collision.at") == "11:59:30"
       and reply.int_at("nearby.shift_seconds") == 60
@@ -432,26 +408,37 @@ test "an offer may change a period that has no clash, so as to allow a longer sh
   })
 }
 
-test "there are 1 to 12 periods within 24 hours, in place of the old fields" {
+// A route on c, with these fields beside its name and its stops.
+fn route_with(fields: [Str]) -> Text {
+  `{"name":"r","corridor":"c","stops":["a","b"],` + fields.join(",") + "}"
+}
+
+test "a route has 1 to 12 periods within 24 hours, or else the three fields of its only one" {
   with_a_to_b((_, ann) => {
-    hourly = List.filled_by(13, hour => "{hour.zero_pad(2)}:00-{hour.zero_pad(2)}:30/600")
-    one = ["05:00-09:00/300"]
+    hours = List.filled_by(13, hour => ("{hour.zero_pad(2)}:00", "{hour.zero_pad(2)}:30"))
+    hourly = hours.map(it => (it.0[..], it.1[..], 600))
+    periods = `"periods":[{"from":"05:00","until":"09:00","headway_seconds":300}]`
+    counted = `"periods":[{"from":"05:00","until":"09:00","headway_seconds":300,"trip_count":48}]`
+    (headway, from, until) = (`"headway_seconds":300`, `"from":"05:00"`, `"until":"09:00"`)
     for (body, field) in [
-      (periods_json("r", ["05:00-20:00/300", "20:00-05:01/600"]), "periods"),
-      (periods_json("r", ["05:00-09:00/300", "08:00-10:00/300"]), "periods"),
-      (periods_json("r", ["05:00-05:00/300", "05:00-06:00/300"]), "periods"),
-      (periods_json("r", []), "periods"),
-      (periods_json("r", hourly.map(it => it[..])), "periods"),
-      (periods_json("r", one, `,"headway_seconds":300`), "periods"),
-      (periods_json("r", one, `,"from":"05:00"`), "periods"),
-      (periods_json("r", one, `,"until":"09:00"`), "periods"),
-      (periods_json("r", one, `,"headway_seconds":null`), "headway_seconds"),
-      (periods_json("r", ["05:00-09:00/300", "24:00-01:00/300"]), "periods[1].from"),
-      (periods_json("r", ["05:00-09:00/0"]), "periods[0].headway_seconds"),
-      (periods_json("r", one).replace("300", `300,"trip_count":48`), "periods[0].trip_count"),
-      (h13().replace(`"headway_seconds":300,`, ""), "headway_seconds"),
-      (h13().replace(`"from":"05:00",`, ""), "from"),
-      (h13().replace(`"until":"23:00",`, ""), "until"),
+      (on_c.route_with_periods("r", [("05:00", "20:00", 300), ("20:00", "05:01", 600)]), "periods"),
+      (on_c.route_with_periods("r", [("05:00", "09:00", 300), ("08:00", "10:00", 300)]), "periods"),
+      (on_c.route_with_periods("r", [("05:00", "05:00", 300), ("05:00", "06:00", 300)]), "periods"),
+      (on_c.route_with_periods("r", []), "periods"),
+      (on_c.route_with_periods("r", hourly), "periods"),
+      (route_with([periods, headway]), "periods"),
+      (route_with([periods, from]), "periods"),
+      (route_with([periods, until]), "periods"),
+      (route_with([periods, `"headway_seconds":null`]), "headway_seconds"),
+      (
+        on_c.route_with_periods("r", [("05:00", "09:00", 300), ("24:00", "01:00", 300)]),
+        "periods[1].from",
+      ),
+      (on_c.route_with_periods("r", [("05:00", "09:00", 0)]), "periods[0].headway_seconds"),
+      (route_with([counted]), "periods[0].trip_count"),
+      (route_with([from, until]), "headway_seconds"),
+      (route_with([headway, until]), "from"),
+      (route_with([headway, from]), "until"),
     ] {
       for path in ["/routes", "/previews"] {
         reply = ann.post(path, body)
@@ -459,24 +446,26 @@ test "there are 1 to 12 periods within 24 hours, in place of the old fields" {
       }
     }
 
-    expect ann.post("/previews", periods_json("r", hourly[..12].map(it => it[..])))
-        .int_at("trip_count")
+    expect ann.post("/previews", on_c.route_with_periods("r", hourly[..12])).int_at("trip_count")
       == 36
-    whole_day = ann.post("/routes", periods_json("r", ["05:00-20:00/300", "20:00-05:00/600"]))
+    whole_day = ann.post("/routes", on_c.route_with_periods("r", [
+      ("05:00", "20:00", 300),
+      ("20:00", "05:00", 600),
+    ]))
     expect whole_day.status() == 201 and whole_day.int_at("trip_count") == 234
   })
 }
 
-test "the old form means a list of one period" {
+test "from, until and headway_seconds mean a list of one period" {
   with_a_to_b((_, ann) => {
-    expect ann.post("/previews", periods_json("h13", ["05:00-23:00/300"])).body
-      == ann.post("/previews", h13()).body
+    expect ann.post("/previews", on_c.route_with_periods("h13", [("05:00", "23:00", 300)])).body
+      == ann.post("/previews", on_c.route("h13")).body
   })
 }
 
 test "a retried booking gets its first reply, though its corridor or one of its stops has gone" {
   with_a_to_b((marta, ann) => {
-    first = with_key(ann, "k1").post("/routes", h13())
+    first = with_key(ann, "k1").post("/routes", on_c.route("h13"))
     expect first.status() == 201 and first.int_at("trip_count") == 216
     expect marta.delete("/routes/h13").status() == 204
     gone = each("corridor", "stops[1]")
@@ -486,11 +475,11 @@ test "a retried booking gets its first reply, though its corridor or one of its 
       expect marta.put("/corridors/c", a_to("d")).status() == 200
     }
 
-    retry = with_key(ann, "k1").post("/routes", h13())
+    retry = with_key(ann, "k1").post("/routes", on_c.route("h13"))
     expect retry.status() == 201 and retry.body == first.body
     expect ann.get("/routes").json_at("routes") == "[]"
 
-    fresh = with_key(ann, "k2").post("/routes", h13())
+    fresh = with_key(ann, "k2").post("/routes", on_c.route("h13"))
     expect fresh.status() == 400 and fresh.text_at("field") == gone
   })
 }
@@ -500,7 +489,7 @@ test "a booking that's sent twice at once, as its route and corridor are removed
     (replies, canceled) = simulate(
       only: [],
       () => tasks.all(
-        () => tasks.map_index(2, _ => with_key(ann, "k1").post("/routes", h13())),
+        () => tasks.map_index(2, _ => with_key(ann, "k1").post("/routes", on_c.route("h13"))),
         () => {
           was_booked = marta.delete("/routes/h13").status() == 204
           if was_booked { expect marta.delete("/corridors/c").status() == 204 }
@@ -518,15 +507,15 @@ test "a key is only used up by a booking that succeeds, and is remembered after 
   with_a_to_b((marta, ann) => {
     keyed = with_key(ann, "k1")
     _ = marta.delete("/corridors/c")
-    expect keyed.post("/routes", h13()).status() == 400
+    expect keyed.post("/routes", on_c.route("h13")).status() == 400
     _ = marta.put("/corridors/c", a_to("b"))
-    first = keyed.post("/routes", h13())
+    first = keyed.post("/routes", on_c.route("h13"))
     expect first.status() == 201
 
     kill()
     start([])
-    expect keyed.post("/routes", h13()).body == first.body
-    expect keyed.post("/routes", h13(until: "22:00")).text_at("error") == "key_reused"
+    expect keyed.post("/routes", on_c.route("h13")).body == first.body
+    expect keyed.post("/routes", on_c.route("h13", until: "22:00")).text_at("error") == "key_reused"
   })
 }
 
@@ -547,9 +536,8 @@ fn Layout.body(self) -> Text {
 
 fn request_for(write: Write, marta: TestClient, ann: TestClient) -> scenarios.Call {
   match write {
-    :book => ann.new_request("POST", "/routes", h13())
-    :fill_bays =>
-      marta.new_request("POST", "/routes", route_json("full", 30, stops: ["a", "b"], corridor: "c"))
+    :book => ann.new_request("POST", "/routes", on_c.route("h13"))
+    :fill_bays => marta.new_request("POST", "/routes", on_c.route("full", 30))
     :cancel => ann.new_request("DELETE", "/routes/h13", "")
     :save(layout) => marta.new_request("PUT", "/corridors/c", layout.body())
     :remove_corridor => marta.new_request("DELETE", "/corridors/c", "")
@@ -595,10 +583,10 @@ test "whatever fails, a cancellation that was confirmed stands, and other routes
 
 test "a refusal shows the first collision that no bay avoids" {
   with_corridor(ann => {
-    _ = ann.post("/routes", route_json("b1"))
+    _ = ann.post("/routes", on_caracas.route("b1"))
 
     // Heroes has a second bay, so the trouble starts at Calle 72, on the second trip.
-    reply = ann.post("/routes", route_json("b2", 310, from: "04:55"))
+    reply = ann.post("/routes", on_caracas.route("b2", 310, from: "04:55"))
     expect reply.status() == 409 and reply.text_at("error") == "no_room"
     expect reply.json_at("collision")
       == `{"station":"calle-72","bay":"1","at":"05:02:10",`
@@ -609,8 +597,9 @@ test "a refusal shows the first collision that no bay avoids" {
 
 test "a trip past midnight is checked against the next day's service, whichever is booked first" {
   with_corridor(ann => {
-    night = route_json("night", 600, "23:38", "23:59", max_shift: 0)
-    dawn = route_json("dawn", 600, "00:00:40", "01:00", ["calle-72", "marly"], max_shift: 0)
+    night = on_caracas.route("night", 600, "23:38", "23:59", max_shift: 0)
+    dawn = on_caracas.stopping_at(["calle-72", "marly"])
+      .route("dawn", 600, "00:00:40", "01:00", max_shift: 0)
     if each(true, false) {
       _ = ann.post("/routes", dawn)
       expect ann.post("/routes", night).json_at("collision")
@@ -633,8 +622,14 @@ test "a trip that lasts for days is checked against the service of the day that 
       StationJson { ..marly, run_seconds: 86_400 },
     ])
     _ = manager().put("/corridors/long", a_day_apart)
-    _ = ann.post("/routes", route_json("b1"))
-    slow = route_json("slow", 600, "05:06", "05:07", ["heroes", "marly"], 0, "long")
+    _ = ann.post("/routes", on_caracas.route("b1"))
+    slow = Line { corridor: "long", stops: ["heroes", "marly"] }.route(
+      "slow",
+      600,
+      "05:06",
+      "05:07",
+      max_shift: 0,
+    )
     expect ann.post("/routes", slow).json_at("collision")
       == `{"station":"marly","bay":"1","at":"05:06:00+2",`
         + `"trip":"05:06:00","other_route":"b1","other_trip":"05:00:00+2"}`
@@ -643,7 +638,7 @@ test "a trip that lasts for days is checked against the service of the day that 
 
 test "a route whose buses would queue behind each other is refused" {
   with_corridor(ann => {
-    expect ann.post("/routes", route_json("b1", 39)).json_at("collision")
+    expect ann.post("/routes", on_caracas.route("b1", 39)).json_at("collision")
       == `{"station":"calle-72","bay":"1","at":"05:02:39",`
         + `"trip":"05:00:39","other_route":"b1","other_trip":"05:00:00"}`
   })
@@ -651,30 +646,31 @@ test "a route whose buses would queue behind each other is refused" {
 
 test "a refusal offers a nearby frequency, which can then be booked" {
   with_corridor(ann => {
-    _ = ann.post("/routes", route_json("b1"))
-    refusal = ann.post("/routes", route_json("b2", 420))
+    _ = ann.post("/routes", on_caracas.route("b1"))
+    refusal = ann.post("/routes", on_caracas.route("b2", 420))
     expect refusal.status() == 409 and refusal.int_at("nearby.headway_seconds") == 400
-    expect ann.post("/routes", route_json("b2", 400)).body == refusal.json_at("nearby")
+    expect ann.post("/routes", on_caracas.route("b2", 400)).body == refusal.json_at("nearby")
   })
 }
 
 test "nearby means within half of the headway, and within ten minutes" {
   with_corridor(ann => {
     // Buses stop for 40 seconds at Calle 72.
-    expect ann.post("/routes", route_json("b1", 27)).int_at("nearby.headway_seconds") == 40
-    expect ann.post("/routes", route_json("b1", 26)).json_at("nearby") == "null"
+    expect ann.post("/routes", on_caracas.route("b1", 27)).int_at("nearby.headway_seconds") == 40
+    expect ann.post("/routes", on_caracas.route("b1", 26)).json_at("nearby") == "null"
 
     hour_long_stop = StationJson { ..calle_72, dwell_seconds: 3_600 }
     _ = manager().put("/corridors/caracas", corridor_json([heroes, hour_long_stop, marly]))
-    expect ann.post("/routes", route_json("b1", 3_000)).int_at("nearby.headway_seconds") == 3_600
-    expect ann.post("/routes", route_json("b1", 2_999)).json_at("nearby") == "null"
+    expect ann.post("/routes", on_caracas.route("b1", 3_000)).int_at("nearby.headway_seconds")
+      == 3_600
+    expect ann.post("/routes", on_caracas.route("b1", 2_999)).json_at("nearby") == "null"
   })
 }
 
 test "a preview answers as a booking would, and books nothing" {
   with_corridor(ann => {
-    _ = ann.post("/routes", route_json("b1"))
-    (fitting, clashing) = (route_json("b2"), route_json("b3", 420))
+    _ = ann.post("/routes", on_caracas.route("b1"))
+    (fitting, clashing) = (on_caracas.route("b2"), on_caracas.route("b3", 420))
     expect new_member("bo").post("/previews", fitting).status() == 403
     expect ann.post("/previews", clashing).body == ann.post("/routes", clashing).body
 
@@ -687,7 +683,10 @@ test "a preview answers as a booking would, and books nothing" {
 
 test "a route's trips are listed in pages" {
   with_corridor(ann => {
-    _ = ann.post("/routes", route_json("n1", 600, "23:40", "00:10", ["calle-72", "marly"]))
+    _ = ann.post(
+      "/routes",
+      on_caracas.stopping_at(["calle-72", "marly"]).route("n1", 600, "23:40", "00:10"),
+    )
     first_page = ann.get("/routes/n1/trips?limit=2")
     expect first_page.int_at("trips.size") == 2 and first_page.int_at("next") == 2
     expect ann.get("/routes/n1/trips?from=2").body
@@ -701,20 +700,20 @@ test "a route's trips are listed in pages" {
 test "its planner or a manager cancels a route, which frees its slot" {
   with_corridor(ann => {
     bo = new_planner("bo")
-    _ = ann.post("/routes", route_json("b1", 40))
-    expect bo.post("/routes", route_json("b2")).status() == 409
+    _ = ann.post("/routes", on_caracas.route("b1", 40))
+    expect bo.post("/routes", on_caracas.route("b2")).status() == 409
     expect bo.delete("/routes/b1").status() == 403
     expect each(ann, manager()).delete("/routes/b1").status() == 204
     expect ann.delete("/routes/b1").status() == 404
-    expect bo.post("/routes", route_json("b2")).int_at("shift_seconds") == 0
+    expect bo.post("/routes", on_caracas.route("b2")).int_at("shift_seconds") == 0
   })
 }
 
 test "a former planner's routes stay, but they can't book or cancel" {
   with_corridor(ann => {
-    _ = ann.post("/routes", route_json("b1"))
+    _ = ann.post("/routes", on_caracas.route("b1"))
     _ = manager().delete("/planners/ann")
-    expect ann.post("/routes", route_json("b2")).status() == 403
+    expect ann.post("/routes", on_caracas.route("b2")).status() == 403
     expect ann.delete("/routes/b1").status() == 403
     expect ann.get("/routes/b1").status() == 200
   })
@@ -723,9 +722,9 @@ test "a former planner's routes stay, but they can't book or cancel" {
 test "a planner who is removed while booking or canceling either gets through, or changes nothing" {
   with_corridor(ann => {
     marta = manager()
-    _ = ann.post("/routes", route_json("old"))
+    _ = ann.post("/routes", on_caracas.route("old"))
     replies = simulate(only: [], () => tasks.map_index(3, i => match i {
-      0 => ann.post("/routes", route_json("new"))
+      0 => ann.post("/routes", on_caracas.route("new"))
       1 => ann.delete("/routes/old")
       else => marta.delete("/planners/ann")
     }))
@@ -739,8 +738,8 @@ test "a planner who is removed while booking or canceling either gets through, o
 test "a corridor only changes in ways that leave its timetables as they are" {
   with_corridor(ann => {
     marta = manager()
-    _ = ann.post("/routes", route_json("local"))
-    _ = ann.post("/routes", route_json("express", stops: ["heroes", "marly"]))
+    _ = ann.post("/routes", on_caracas.route("local"))
+    _ = ann.post("/routes", on_caracas.stopping_at(["heroes", "marly"]).route("express"))
     for (stations, stranded) in [
       ([StationJson { ..heroes, bays: ["1"] }, calle_72, marly], `["express"]`),
       ([heroes, StationJson { ..calle_72, dwell_seconds: 41 }, marly], `["local"]`),
@@ -772,7 +771,7 @@ test "if a corridor changes as a route is booked, the route has its new times or
     slower = corridor_json([heroes, StationJson { ..calle_72, run_seconds: 180 }, marly])
     replies = simulate(only: [], () => tasks.map_index(2, i => {
       if i == 0 {
-        ann.post("/routes", route_json("b1"))
+        ann.post("/routes", on_caracas.route("b1"))
       } else {
         marta.put("/corridors/caracas", slower)
       }
@@ -783,17 +782,14 @@ test "if a corridor changes as a route is booked, the route has its new times or
   })
 }
 
-fn every_five_minutes(name: Str, corridor: Str = "c", max_shift: Int = 86_399) -> Text {
-  route_json(name, stops: ["a", "b"], max_shift: max_shift, corridor: corridor)
-}
-
+const on_branch = Line { ..on_c, corridor: "branch" }
 const x_and_y: List<Text> = ["x", "y"]
 
 // Both of c's stations have the bays x and y, and Ann's route "one" uses x at both.
 fn with_x_in_use(scene: fn(TestClient, TestClient)) {
   with_a_to_b((marta, ann) => {
     expect marta.put("/corridors/c", a_to("b", x_and_y, x_and_y)).status() == 200
-    expect shift_and_bays(ann.post("/routes", every_five_minutes("one"))) == "0 x x"
+    expect shift_and_bays(ann.post("/routes", on_c.route("one"))) == "0 x x"
     scene(marta, ann)
   })
 }
@@ -801,10 +797,6 @@ fn with_x_in_use(scene: fn(TestClient, TestClient)) {
 fn shift_and_bays(timetable: Reply) -> Text {
   (at_a, at_b) = (timetable.text_at("stops.0.bay"), timetable.text_at("stops.1.bay"))
   "{timetable.int_at("shift_seconds")} {at_a} {at_b}"
-}
-
-fn rename_json(bay: Str = "x", new_name: Str = "north", station: Str = "a") -> Text {
-  json.object().put("station", station).put("bay", bay).put("new_name", new_name).finish()
 }
 
 fn rename(client: TestClient, bay: Str = "x", new_name: Str = "north") -> Reply {
@@ -837,9 +829,9 @@ test "a renamed bay keeps its place and its routes, even after a crash" {
 test "later bookings, previews and collisions show a bay's new name" {
   with_x_in_use((marta, ann) => {
     _ = rename(marta)
-    expect shift_and_bays(ann.post("/routes", every_five_minutes("two"))) == "0 y y"
-    expect shift_and_bays(ann.post("/previews", every_five_minutes("three"))) == "30 north x"
-    refused = ann.post("/previews", every_five_minutes("three", max_shift: 0))
+    expect shift_and_bays(ann.post("/routes", on_c.route("two"))) == "0 y y"
+    expect shift_and_bays(ann.post("/previews", on_c.route("three"))) == "30 north x"
+    refused = ann.post("/previews", on_c.route("three", max_shift: 0))
     expect refused.status() == 409
     expect refused.json_at("collision")
       == `{"station":"a","bay":"north","at":"04:59:30",`
@@ -849,8 +841,11 @@ test "later bookings, previews and collisions show a bay's new name" {
 
 test "a rename leaves a route its shift, its periods and its planner" {
   with_x_in_use((marta, ann) => {
-    two = ann.post("/routes", every_five_minutes("two"))
-    booked = ann.post("/routes", periods_json("peak", ["06:00-09:00/300", "16:00-19:00/600"]))
+    two = ann.post("/routes", on_c.route("two"))
+    booked = ann.post("/routes", on_c.route_with_periods("peak", [
+      ("06:00", "09:00", 300),
+      ("16:00", "19:00", 600),
+    ]))
     expect shift_and_bays(booked) == "30 x x"
     _ = rename(marta)
 
@@ -866,7 +861,7 @@ test "a rename leaves a route its shift, its periods and its planner" {
 
 test "a bay's old name is free, so two bays can swap names" {
   with_x_in_use((marta, ann) => {
-    _ = ann.post("/routes", every_five_minutes("two"))
+    _ = ann.post("/routes", on_c.route("two"))
     for (bay, new_name) in [("x", "spare"), ("y", "x"), ("spare", "y")] {
       expect rename(marta, bay, new_name).status() == 200
     }
@@ -911,22 +906,21 @@ test "a bay that corridors share is still one bay after a rename" {
   with_x_in_use((marta, ann) => {
     _ = marta.put("/corridors/branch", a_to("b", ["x"], x_and_y))
     _ = marta.put("/corridors/back", a_to("b", ["south"], x_and_y))
-    expect shift_and_bays(ann.post("/routes", every_five_minutes("two", "branch"))) == "30 x x"
+    expect shift_and_bays(ann.post("/routes", on_branch.route("two"))) == "30 x x"
     expect rename(marta, new_name: "south").text_at("field") == "new_name"
     expect rename(marta, bay: "south").text_at("field") == "bay"
 
     expect rename(marta).status() == 200
     expect ann.get("/corridors/branch").body == a_to("b", ["north"], x_and_y)
     expect shift_and_bays(ann.get("/routes/two")) == "30 north x"
-    expect shift_and_bays(ann.post("/routes", every_five_minutes("three", "branch")))
-      == "60 north x"
+    expect shift_and_bays(ann.post("/routes", on_branch.route("three"))) == "60 north x"
   })
 }
 
 test "whatever fails, a rename happens whole or not at all, and a retry finishes it" {
   with_x_in_use((marta, ann) => {
     _ = marta.put("/corridors/branch", a_to("b", ["x"], x_and_y))
-    _ = ann.post("/routes", every_five_minutes("two", "branch"))
+    _ = ann.post("/routes", on_branch.route("two"))
     paths = ["/corridors/c", "/corridors/branch", "/routes"]
     before = paths.map(path => ann.get(path).body)
     renamed = [
@@ -950,10 +944,7 @@ test "a route that's booked during a rename ends up with the new name, in a slot
     _ = marta.put("/corridors/branch", a_to("b", ["x"], x_and_y))
     (renamed, booked) = simulate(
       only: [],
-      () => tasks.all(
-        () => rename(marta),
-        () => ann.post("/routes", every_five_minutes("two", "branch")),
-      ),
+      () => tasks.all(() => rename(marta), () => ann.post("/routes", on_branch.route("two"))),
     )
 
     expect (renamed.status(), booked.status()) == (200, 201)
@@ -964,7 +955,7 @@ test "a route that's booked during a rename ends up with the new name, in a slot
 
 test "of two bays that are given one name at the same time, just one gets it" {
   with_x_in_use((marta, ann) => {
-    _ = ann.post("/routes", every_five_minutes("two"))
+    _ = ann.post("/routes", on_c.route("two"))
     bays = ["x", "y"]
     replies = simulate(only: [], () => tasks.map_index(2, i => rename(marta, bays[i])))
     expect replies.map(reply => reply.status()).sorted() == [200, 400]
@@ -977,9 +968,9 @@ test "of two bays that are given one name at the same time, just one gets it" {
 
 test "a booking that's retried after a rename gets its first reply, with the old name" {
   with_a_to_b((marta, ann) => {
-    first = with_key(ann, "k1").post("/routes", h13())
+    first = with_key(ann, "k1").post("/routes", on_c.route("h13"))
     expect rename(marta).status() == 200
-    expect with_key(ann, "k1").post("/routes", h13()).body == first.body
+    expect with_key(ann, "k1").post("/routes", on_c.route("h13")).body == first.body
     expect shift_and_bays(ann.get("/routes/h13")) == "0 north x"
   })
 }
@@ -989,12 +980,10 @@ test "a booking that's retried after a rename gets its first reply, with the old
 fn with_shared_x(scene: fn(TestClient, TestClient, TestClient)) {
   with_a_to_b((marta, ann) => {
     expect marta.put("/corridors/d", a_to("e")).status() == 201
-    expect shift_and_bays(ann.post("/routes", every_five_minutes("one"))) == "0 x x"
+    expect shift_and_bays(ann.post("/routes", on_c.route("one"))) == "0 x x"
     scene(marta, ann, new_planner("bob"))
   })
 }
-
-fn two_on_d() -> Text { route_json("two", stops: ["a", "e"], corridor: "d") }
 
 fn expect_renamed(reply: Reply, station: Str, bay: Str) {
   expect reply.status() == 409 and reply.text_at("error") == "renamed"
@@ -1017,7 +1006,7 @@ test "an old copy of a corridor doesn't split a renamed bay, even after a crash"
     expect in_use.json_at("routes") == `["one"]`
 
     expect marta.put("/corridors/d", marta.get("/corridors/d").body).status() == 200
-    expect shift_and_bays(bob.post("/routes", two_on_d())) == "30 north x"
+    expect shift_and_bays(bob.post("/routes", on_d.route("two"))) == "30 north x"
   })
 }
 
@@ -1028,7 +1017,7 @@ test "a name stays retired until a rename gives it to a bay again" {
     expect marta.put("/corridors/d", a_to("e", ["south", "spare"])).status() == 200
     expect marta.post("/corridors/d/rename-bay", rename_json("spare", "x")).status() == 200
     expect marta.put("/corridors/c", a_to("b", ["south", "x"])).status() == 200
-    expect shift_and_bays(bob.post("/routes", two_on_d())) == "0 x x"
+    expect shift_and_bays(bob.post("/routes", on_d.route("two"))) == "0 x x"
   })
 }
 
@@ -1066,7 +1055,7 @@ fn long_route(marta: TestClient) -> Text {
   stations =
     stops.map(name => StationJson { name, run_seconds: if name == "s0" { 0 } else { 120 } })
   expect marta.put("/corridors/long", corridor_json(stations)).status() == 201
-  route_json("long", stops: stops, corridor: "long")
+  Line { corridor: "long", stops }.route("long")
 }
 
 test "a long reply is sent again as it was, even after a crash" {
@@ -1137,8 +1126,6 @@ test "a retry gets the whole reply that an older release kept, and its bays' nam
   })
 }
 
-fn one_every(headway: Int) -> Text { old_form("one", "05:00", "23:00", headway) }
-
 fn shift_and_trips(timetable: Reply) -> (Int, Int) {
   (timetable.int_at("shift_seconds"), timetable.int_at("trip_count"))
 }
@@ -1146,17 +1133,17 @@ fn shift_and_trips(timetable: Reply) -> (Int, Int) {
 test "a preview doesn't meet the route that it would replace, if the caller may cancel that" {
   with_shared_x((marta, ann, bob) => {
     for client in [ann, marta] {
-      reply = client.post("/previews", one_every(290))
+      reply = client.post("/previews", on_c.route("one", 290))
       expect reply.status() == 200 and shift_and_trips(reply) == (0, 224)
     }
 
-    refused = bob.post("/previews", one_every(290))
+    refused = bob.post("/previews", on_c.route("one", 290))
     expect refused.status() == 409 and refused.text_at("error") == "no_room"
     expect refused.json_at("collision")
       == `{"station":"a","bay":"x","at":"04:59:30",`
         + `"trip":"05:00:00","other_route":"one","other_trip":"05:00:00"}`
 
-    expect ann.post("/routes", one_every(290)).text_at("error") == "name_taken"
+    expect ann.post("/routes", on_c.route("one", 290)).text_at("error") == "name_taken"
     one = ann.get("/routes/one")
     expect one.int_at("headway_seconds") == 300 and one.int_at("trip_count") == 216
   })
@@ -1164,10 +1151,10 @@ test "a preview doesn't meet the route that it would replace, if the caller may 
 
 test "a preview of a replacement still meets the other routes" {
   with_shared_x((_, ann, bob) => {
-    expect bob.post("/routes", every_five_minutes("two")).int_at("shift_seconds") == 30
-    expect ann.post("/previews", one_every(300)).int_at("shift_seconds") == 0
+    expect bob.post("/routes", on_c.route("two")).int_at("shift_seconds") == 30
+    expect ann.post("/previews", on_c.route("one", 300)).int_at("shift_seconds") == 0
 
-    refused = ann.post("/previews", one_every(290))
+    refused = ann.post("/previews", on_c.route("one", 290))
     expect refused.status() == 409 and refused.text_at("error") == "no_room"
     expect refused.json_at("collision")
       == `{"station":"a","bay":"x","at":"07:00:20",`
@@ -1184,9 +1171,8 @@ type Minutes = Int where 1 <= it <= 10
 data Ask { by: Asker, name: RouteName, is_on_d: Bool, every_minutes: Minutes }
 type Asks = List<Ask> where it.size <= 4
 
-fn Ask.body(self) -> Text {
-  (corridor, end) = if @is_on_d { ("d", "e") } else { ("c", "b") }
-  route_json(@name.name, 60 * @every_minutes, stops: ["a", end], corridor: corridor)
+fn Ask.body(self, name: Str) -> Text {
+  (if @is_on_d { on_d } else { on_c }).route(name, 60 * @every_minutes)
 }
 
 test "a preview changes nothing, and answers as booking does once its caller has tried to cancel" (
@@ -1195,16 +1181,18 @@ test "a preview changes nothing, and answers as booking does once its caller has
 ) {
   with_shared_x((marta, ann, bob) => {
     clients = [marta, ann, bob]
-    for it in earlier { _ = clients[Int(it.by)].post("/routes", it.body()) }
+    for it in earlier {
+      _ = clients[Int(it.by)].post("/routes", it.body(it.name.name))
+    }
 
     (caller, booked) = (clients[Int(ask.by)], ann.get("/routes").body)
-    preview = caller.post("/previews", ask.body())
+    preview = caller.post("/previews", ask.body(ask.name.name))
     expect ann.get("/routes").body == booked
 
     // A route that the caller can't cancel is as much in the way as it is under another name.
     name = if caller.delete("/routes/{ask.name}").status() == 403 { "free" } else { ask.name.name }
+    booking = caller.post("/routes", ask.body(name))
     (asked_name, free_name) = ("\"name\":\"{ask.name}\"", "\"name\":\"{name}\"")
-    booking = caller.post("/routes", ask.body().replace(asked_name, free_name))
     expect preview.body == booking.body.replace(free_name, asked_name)
   })
 }
@@ -1215,7 +1203,7 @@ fn restart_naming(name: Str) {
 
 test "a replaced manager's token has only a member's rights, and her routes stay booked" {
   with_a_to_b((marta, _) => {
-    booked = marta.post("/routes", h13())
+    booked = marta.post("/routes", on_c.route("h13"))
     for name in ["luis", ""] {
       restart_naming(name)
       expect marta.get("/routes/h13").body == booked.body
@@ -1229,7 +1217,7 @@ test "a replaced manager's token has only a member's rights, and her routes stay
     luis = logged_in("luis")
     expect luis.delete("/routes/h13").status() == 204
     expect luis.put("/planners/marta", "").status() == 204
-    expect marta.post("/routes", h13()).status() == 201
+    expect marta.post("/routes", on_c.route("h13")).status() == 201
   })
 }
 
@@ -1335,11 +1323,11 @@ test "a new manager's pages name just those who can book, and he can remove each
       if standing != :member { _ = marta.put("/planners/{name}", "") }
       routes: List<Text> = if standing == :idle_planner { [] } else { ["a{i}", "b{i}"] }
       for it in routes.reversed() {
-        _ = client.post("/routes", old_form(it, "05:00", "06:00", 600))
+        _ = client.post("/routes", on_c.route(it, 600, "05:00", "06:00"))
       }
 
       if standing == :former_planner { _ = marta.delete("/planners/{name}") }
-      if client.post("/previews", h13()).status() != 403 {
+      if client.post("/previews", on_c.route("h13")).status() != 403 {
         expected.push(json.object().put("name", name).put("routes", routes).finish())
       }
 
@@ -1363,14 +1351,14 @@ test "a new manager's pages name just those who can book, and he can remove each
     }
 
     expect listed == expected
-    expect clients.all(client => client.post("/routes", h13()).status() == 403)
+    expect clients.all(client => client.post("/routes", on_c.route("h13")).status() == 403)
   })
 }
 
 test "a new password shuts out the old one and every earlier token, even after a crash" {
   with_a_to_b((marta, ann) => {
     elsewhere = logged_in("ann")
-    booked = with_key(ann, "k1").post("/routes", h13())
+    booked = with_key(ann, "k1").post("/routes", on_c.route("h13"))
     changed = change_password(with_key(ann, "k2"), "ann password", "a new password")
     expect changed.status() == 200
     for _ in 0..2 {
@@ -1384,7 +1372,7 @@ test "a new password shuts out the old one and every earlier token, even after a
 
     renewed = as_user("ann").with_login(changed)
     expect renewed.delete("/routes/h13").status() == 204
-    expect with_key(renewed, "k1").post("/routes", h13()).body == booked.body
+    expect with_key(renewed, "k1").post("/routes", on_c.route("h13")).body == booked.body
     expect marta.get("/routes").json_at("routes") == "[]"
     expect scenarios.count_writes_containing("a new password") == 0
   })
@@ -1576,10 +1564,16 @@ fn set_up_customer(name: Str) -> Customer {
     change_password(as_user("{name}-member").with_login(changed), "a new password", password)
   (owner, member) = (new_planner(name), as_user("{name}-member").with_login(renewal))
   _ = marta.put("/corridors/caracas", caracas())
-  for path in ["/previews", "/routes"] { _ = owner.post(path, route_json(name.lower_ascii())) }
-  _ = owner.post("/routes", route_json("{name.lower_ascii()}-2", 420))
+  for path in ["/previews", "/routes"] {
+    _ = owner.post(path, on_caracas.route(name.lower_ascii(), max_shift: 86_399))
+  }
+
+  _ = owner.post("/routes", on_caracas.route("{name.lower_ascii()}-2", 420, max_shift: 86_399))
   _ = marta.put("/corridors/c", a_to("b"))
-  peaks = periods_json("{name.lower_ascii()}-3", ["06:00-09:00/300", "16:00-19:00/300"])
+  peaks = on_c.route_with_periods("{name.lower_ascii()}-3", [
+    ("06:00", "09:00", 300),
+    ("16:00", "19:00", 300),
+  ])
   for path in ["/previews", "/routes"] { _ = owner.post(path, peaks) }
   for (bay, new_name) in [("x", "north"), ("north", "x")] { _ = rename(marta, bay, new_name) }
   _ = marta.put("/corridors/spare", caracas())

@@ -38,7 +38,7 @@ HOURS = [
 
 
 def draw_request(number):
-    """Returns a request, which is in the old form if it has one period."""
+    """Returns a request, which has no `periods` if it has just one."""
     periods = [
         {"from": start, "until": end, "headway_seconds": rng.choice([180, 240, 300, 360, 420, 600, 601, 900])}
         for start, end in rng.choice(HOURS)
