@@ -12,15 +12,18 @@ import ./scenes/helpers/bodies {
   corridor_json, heroes, marly,
 }
 import ./scenes/helpers/people {
-  change_password, join, log_in, logged_in, manager, new_member, new_planner, role_of, with_key,
+  change_password, join, log_in, logged_in, manager, new_member, new_planner, rename, role_of,
+  with_key,
+}
+import ./scenes/helpers/replies {
+  expect_renamed, expect_taken, of_periods, shift_and_bays, shift_and_trips,
+}
+import ./scenes/helpers/servers {
+  restart_naming, with_a_to_b, with_caracas, with_route_one, with_server,
 }
 import ./timetable { Timetable }
 
 with scenarios
-
-fn with_server(scene: fn()) {
-  scenarios.run(main, settings: ["MANAGER_NAME=marta", "MANAGER_PASSWORD=marta password"], scene)
-}
 
 test "only a manager saves a corridor" {
   with_server(() => {
@@ -80,16 +83,8 @@ test "only a manager says who is a planner" {
   })
 }
 
-// Starts a server that has the corridor, and passes the scene a planner called Ann.
-fn with_corridor(scene: fn(TestClient)) {
-  with_server(() => {
-    expect manager().put("/corridors/caracas", caracas()).status() == 201
-    scene(new_planner("ann"))
-  })
-}
-
 test "a planner gets a timetable, which survives a crash" {
-  with_corridor(ann => {
+  with_caracas(ann => {
     reply = ann.post("/routes", on_caracas.stopping_at(["heroes", "marly"]).route("b1"))
     expect reply.status() == 201
     expect reply.body
@@ -109,7 +104,7 @@ test "a planner gets a timetable, which survives a crash" {
 }
 
 test "a taken name, and a change to a manager's role, are each refused with a sentence" {
-  with_corridor(ann => {
+  with_caracas(ann => {
     _ = ann.post("/routes", on_caracas.route("b1"))
     taken = ann.post("/routes", on_caracas.route("b1"))
     expect taken.status() == 409 and taken.text_at("error") == "name_taken"
@@ -123,7 +118,7 @@ test "a taken name, and a change to a manager's role, are each refused with a se
 }
 
 test "a second route takes a free bay, or else is shifted until it's clear" {
-  with_corridor(ann => {
+  with_caracas(ann => {
     _ = ann.post("/routes", on_caracas.route("b1"))
     express = ann.post("/routes", on_caracas.stopping_at(["heroes", "marly"]).route("b2"))
     expect express.int_at("shift_seconds") == 0 and express.text_at("stops.0.bay") == "2"
@@ -133,7 +128,7 @@ test "a second route takes a free bay, or else is shifted until it's clear" {
 }
 
 test "with no greatest shift given, a route may be put back to the last second of a day" {
-  with_corridor(ann => {
+  with_caracas(ann => {
     brief_stops = corridor_json([
       heroes,
       StationJson { ..calle_72, dwell_seconds: 1 },
@@ -153,7 +148,7 @@ test "with no greatest shift given, a route may be put back to the last second o
 }
 
 test "a route is put back by less than one headway, even if its greatest shift is more" {
-  with_corridor(ann => {
+  with_caracas(ann => {
     // This fills Calle 72 until 05:10, so a shift of two headways would be clear of it.
     _ = ann.post("/routes", on_caracas.route("early", 40, "04:00", "05:10"))
     expect ann.post("/routes", on_caracas.route("b1", 300, max_shift: 900)).text_at("error")
@@ -164,7 +159,7 @@ test "a route is put back by less than one headway, even if its greatest shift i
 }
 
 test "an all-day route's odd gap is shorter than its headway, or longer if a shift costs it a trip" {
-  with_corridor(ann => {
+  with_caracas(ann => {
     all_day = on_caracas.route("b1", 420, "00:00", "00:00")
     unshifted = ann.post("/previews", all_day)
     expect unshifted.text_at("stops.0.last.departs") == "23:55:00"
@@ -178,7 +173,7 @@ test "an all-day route's odd gap is shorter than its headway, or longer if a shi
 }
 
 test "corridors that list the same bay share it" {
-  with_corridor(ann => {
+  with_caracas(ann => {
     polo = StationJson { ..heroes, name: "polo" }
     _ = manager().put("/corridors/branch", corridor_json([polo, calle_72, marly]))
     _ = ann.post("/routes", on_caracas.route("b1"))
@@ -189,7 +184,7 @@ test "corridors that list the same bay share it" {
 }
 
 test "only a planner books, and only what makes sense" {
-  with_corridor(ann => {
+  with_caracas(ann => {
     expect new_member("bo").post("/routes", on_caracas.route("b1")).status() == 403
     for (body, field) in [
       (on_caracas.route("B 1"), "name"),
@@ -213,7 +208,7 @@ test "only a planner books, and only what makes sense" {
 
 // There's room for two of these routes, 40 seconds apart.
 test "planners who book at the same time get different slots, or are refused" {
-  with_corridor(ann => {
+  with_caracas(ann => {
     planners = [ann, new_planner("bo"), new_planner("cy")]
     replies = simulate(only: [], () => {
       tasks.map_index(3, i => planners[i].post("/routes", on_caracas.route("b{i}", 100)))
@@ -226,7 +221,7 @@ test "planners who book at the same time get different slots, or are refused" {
 }
 
 test "of planners who ask for one name at the same time, just one gets it" {
-  with_corridor(ann => {
+  with_caracas(ann => {
     planners = [ann, new_planner("bo")]
     replies = simulate(only: [], () => {
       tasks.map_index(2, i => planners[i].post("/routes", on_caracas.route("b1", 300 + 300 * i)))
@@ -244,7 +239,7 @@ fn book_once(client: TestClient, name: Str) -> Reply {
 
 // This runs with a crash, a power loss, a full disk or a failed sync at each write in turn.
 test "whatever fails, a timetable that was sent is kept, and a retry gets the same one" {
-  with_corridor(ann => {
+  with_caracas(ann => {
     replies = simulate(() => tasks.map_index(2, i => book_once(ann, "b{i}")))
     for i, reply in replies {
       if reply.end is :status(201) { expect ann.get("/routes/b{i}").body == reply.body }
@@ -256,16 +251,6 @@ test "whatever fails, a timetable that was sent is kept, and a retry gets the sa
     }
 
     expect retries.map(reply => reply.int_at("shift_seconds")).sorted() == [0, 40]
-  })
-}
-
-// Starts a server that has the corridor c, from a to b, and passes the scene Marta and the planner
-// Ann.
-fn with_a_to_b(scene: fn(TestClient, TestClient)) {
-  with_server(() => {
-    marta = manager()
-    expect marta.put("/corridors/c", a_to("b")).status() == 201
-    scene(marta, new_planner("ann"))
   })
 }
 
@@ -292,11 +277,6 @@ fn day_route() -> Text {
     ("16:00", "20:00", 240),
     ("20:00", "24:00", 720),
   ])
-}
-
-// One field of each of the periods that are at this path.
-fn of_periods(reply: Reply, field: Str, path: Str = "periods") -> List<Int> {
-  List.filled_by(reply.int_at("{path}.size"), i => reply.int_at("{path}.{i}.{field}"))
 }
 
 fn departure(client: TestClient, route: Str, trip: Int) -> Text {
@@ -569,7 +549,7 @@ test "whatever follows a write, its retry gets the first reply and changes nothi
 }
 
 test "whatever fails, a cancellation that was confirmed stands, and other routes are untouched" {
-  with_corridor(ann => {
+  with_caracas(ann => {
     (canceled, kept) = (book_once(ann, "b0"), book_once(ann, "b1"))
     reply = simulate(() => ann.delete("/routes/b0"))
     left = ann.get("/routes/b0")
@@ -582,7 +562,7 @@ test "whatever fails, a cancellation that was confirmed stands, and other routes
 }
 
 test "a refusal shows the first collision that no bay avoids" {
-  with_corridor(ann => {
+  with_caracas(ann => {
     _ = ann.post("/routes", on_caracas.route("b1"))
 
     // Heroes has a second bay, so the trouble starts at Calle 72, on the second trip.
@@ -596,7 +576,7 @@ test "a refusal shows the first collision that no bay avoids" {
 }
 
 test "a trip past midnight is checked against the next day's service, whichever is booked first" {
-  with_corridor(ann => {
+  with_caracas(ann => {
     night = on_caracas.route("night", 600, "23:38", "23:59", max_shift: 0)
     dawn = on_caracas.stopping_at(["calle-72", "marly"])
       .route("dawn", 600, "00:00:40", "01:00", max_shift: 0)
@@ -615,7 +595,7 @@ test "a trip past midnight is checked against the next day's service, whichever 
 }
 
 test "a trip that lasts for days is checked against the service of the day that it arrives" {
-  with_corridor(ann => {
+  with_caracas(ann => {
     a_day_apart = corridor_json([
       heroes,
       StationJson { ..calle_72, run_seconds: 86_400 },
@@ -637,7 +617,7 @@ test "a trip that lasts for days is checked against the service of the day that 
 }
 
 test "a route whose buses would queue behind each other is refused" {
-  with_corridor(ann => {
+  with_caracas(ann => {
     expect ann.post("/routes", on_caracas.route("b1", 39)).json_at("collision")
       == `{"station":"calle-72","bay":"1","at":"05:02:39",`
         + `"trip":"05:00:39","other_route":"b1","other_trip":"05:00:00"}`
@@ -645,7 +625,7 @@ test "a route whose buses would queue behind each other is refused" {
 }
 
 test "a refusal offers a nearby frequency, which can then be booked" {
-  with_corridor(ann => {
+  with_caracas(ann => {
     _ = ann.post("/routes", on_caracas.route("b1"))
     refusal = ann.post("/routes", on_caracas.route("b2", 420))
     expect refusal.status() == 409 and refusal.int_at("nearby.headway_seconds") == 400
@@ -654,7 +634,7 @@ test "a refusal offers a nearby frequency, which can then be booked" {
 }
 
 test "nearby means within half of the headway, and within ten minutes" {
-  with_corridor(ann => {
+  with_caracas(ann => {
     // Buses stop for 40 seconds at Calle 72.
     expect ann.post("/routes", on_caracas.route("b1", 27)).int_at("nearby.headway_seconds") == 40
     expect ann.post("/routes", on_caracas.route("b1", 26)).json_at("nearby") == "null"
@@ -668,7 +648,7 @@ test "nearby means within half of the headway, and within ten minutes" {
 }
 
 test "a preview answers as a booking would, and books nothing" {
-  with_corridor(ann => {
+  with_caracas(ann => {
     _ = ann.post("/routes", on_caracas.route("b1"))
     (fitting, clashing) = (on_caracas.route("b2"), on_caracas.route("b3", 420))
     expect new_member("bo").post("/previews", fitting).status() == 403
@@ -682,7 +662,7 @@ test "a preview answers as a booking would, and books nothing" {
 }
 
 test "a route's trips are listed in pages" {
-  with_corridor(ann => {
+  with_caracas(ann => {
     _ = ann.post(
       "/routes",
       on_caracas.stopping_at(["calle-72", "marly"]).route("n1", 600, "23:40", "00:10"),
@@ -698,7 +678,7 @@ test "a route's trips are listed in pages" {
 }
 
 test "its planner or a manager cancels a route, which frees its slot" {
-  with_corridor(ann => {
+  with_caracas(ann => {
     bo = new_planner("bo")
     _ = ann.post("/routes", on_caracas.route("b1", 40))
     expect bo.post("/routes", on_caracas.route("b2")).status() == 409
@@ -710,7 +690,7 @@ test "its planner or a manager cancels a route, which frees its slot" {
 }
 
 test "a former planner's routes stay, but they can't book or cancel" {
-  with_corridor(ann => {
+  with_caracas(ann => {
     _ = ann.post("/routes", on_caracas.route("b1"))
     _ = manager().delete("/planners/ann")
     expect ann.post("/routes", on_caracas.route("b2")).status() == 403
@@ -720,7 +700,7 @@ test "a former planner's routes stay, but they can't book or cancel" {
 }
 
 test "a planner who is removed while booking or canceling either gets through, or changes nothing" {
-  with_corridor(ann => {
+  with_caracas(ann => {
     marta = manager()
     _ = ann.post("/routes", on_caracas.route("old"))
     replies = simulate(only: [], () => tasks.map_index(3, i => match i {
@@ -736,7 +716,7 @@ test "a planner who is removed while booking or canceling either gets through, o
 }
 
 test "a corridor only changes in ways that leave its timetables as they are" {
-  with_corridor(ann => {
+  with_caracas(ann => {
     marta = manager()
     _ = ann.post("/routes", on_caracas.route("local"))
     _ = ann.post("/routes", on_caracas.stopping_at(["heroes", "marly"]).route("express"))
@@ -766,7 +746,7 @@ test "a corridor only changes in ways that leave its timetables as they are" {
 }
 
 test "if a corridor changes as a route is booked, the route has its new times or stops the change" {
-  with_corridor(ann => {
+  with_caracas(ann => {
     marta = manager()
     slower = corridor_json([heroes, StationJson { ..calle_72, run_seconds: 180 }, marly])
     replies = simulate(only: [], () => tasks.map_index(2, i => {
@@ -785,31 +765,13 @@ test "if a corridor changes as a route is booked, the route has its new times or
 const on_branch = Line { ..on_c, corridor: "branch" }
 const x_and_y: List<Text> = ["x", "y"]
 
-// Both of c's stations have the bays x and y, and Ann's route "one" uses x at both.
-fn with_x_in_use(scene: fn(TestClient, TestClient)) {
-  with_a_to_b((marta, ann) => {
-    expect marta.put("/corridors/c", a_to("b", x_and_y, x_and_y)).status() == 200
-    expect shift_and_bays(ann.post("/routes", on_c.route("one"))) == "0 x x"
-    scene(marta, ann)
-  })
-}
-
-fn shift_and_bays(timetable: Reply) -> Text {
-  (at_a, at_b) = (timetable.text_at("stops.0.bay"), timetable.text_at("stops.1.bay"))
-  "{timetable.int_at("shift_seconds")} {at_a} {at_b}"
-}
-
-fn rename(client: TestClient, bay: Str = "x", new_name: Str = "north") -> Reply {
-  client.post("/corridors/c/rename-bay", rename_json(bay, new_name))
-}
-
 // A reply's body, as it should be once x at a is called north.
 fn with_north(body: Str) -> Text {
   body.replace(`"station":"a","bay":"x"`, `"station":"a","bay":"north"`)
 }
 
 test "a renamed bay keeps its place and its routes, even after a crash" {
-  with_x_in_use((marta, ann) => {
+  with_route_one(x_and_y, (marta, ann) => {
     booked = ann.get("/routes/one").body
     reply = rename(marta)
     expect reply.status() == 200 and reply.body == a_to("b", ["north", "y"], x_and_y)
@@ -827,7 +789,7 @@ test "a renamed bay keeps its place and its routes, even after a crash" {
 }
 
 test "later bookings, previews and collisions show a bay's new name" {
-  with_x_in_use((marta, ann) => {
+  with_route_one(x_and_y, (marta, ann) => {
     _ = rename(marta)
     expect shift_and_bays(ann.post("/routes", on_c.route("two"))) == "0 y y"
     expect shift_and_bays(ann.post("/previews", on_c.route("three"))) == "30 north x"
@@ -840,7 +802,7 @@ test "later bookings, previews and collisions show a bay's new name" {
 }
 
 test "a rename leaves a route its shift, its periods and its planner" {
-  with_x_in_use((marta, ann) => {
+  with_route_one(x_and_y, (marta, ann) => {
     two = ann.post("/routes", on_c.route("two"))
     booked = ann.post("/routes", on_c.route_with_periods("peak", [
       ("06:00", "09:00", 300),
@@ -859,8 +821,8 @@ test "a rename leaves a route its shift, its periods and its planner" {
   })
 }
 
-test "a bay's old name is free, so two bays can swap names" {
-  with_x_in_use((marta, ann) => {
+test "two bays can swap names, since a rename may bring back a retired one" {
+  with_route_one(x_and_y, (marta, ann) => {
     _ = ann.post("/routes", on_c.route("two"))
     for (bay, new_name) in [("x", "spare"), ("y", "x"), ("spare", "y")] {
       expect rename(marta, bay, new_name).status() == 200
@@ -873,7 +835,7 @@ test "a bay's old name is free, so two bays can swap names" {
 }
 
 test "a rename that's refused changes nothing" {
-  with_x_in_use((marta, ann) => {
+  with_route_one(x_and_y, (marta, ann) => {
     before = (ann.get("/corridors/c").body, ann.get("/routes/one").body)
     expect marta.post("/corridors/nowhere/rename-bay", rename_json()).status() == 404
     for (body, field) in [
@@ -893,7 +855,7 @@ test "a rename that's refused changes nothing" {
 }
 
 test "saving a corridor doesn't rename a bay that's in use" {
-  with_x_in_use((marta, _) => {
+  with_route_one(x_and_y, (marta, _) => {
     renamed = rename(marta)
     undone = marta.put("/corridors/c", a_to("b", x_and_y, x_and_y))
     expect undone.status() == 409 and undone.text_at("error") == "in_use"
@@ -903,7 +865,7 @@ test "saving a corridor doesn't rename a bay that's in use" {
 }
 
 test "a bay that corridors share is still one bay after a rename" {
-  with_x_in_use((marta, ann) => {
+  with_route_one(x_and_y, (marta, ann) => {
     _ = marta.put("/corridors/branch", a_to("b", ["x"], x_and_y))
     _ = marta.put("/corridors/back", a_to("b", ["south"], x_and_y))
     expect shift_and_bays(ann.post("/routes", on_branch.route("two"))) == "30 x x"
@@ -918,7 +880,7 @@ test "a bay that corridors share is still one bay after a rename" {
 }
 
 test "whatever fails, a rename happens whole or not at all, and a retry finishes it" {
-  with_x_in_use((marta, ann) => {
+  with_route_one(x_and_y, (marta, ann) => {
     _ = marta.put("/corridors/branch", a_to("b", ["x"], x_and_y))
     _ = ann.post("/routes", on_branch.route("two"))
     paths = ["/corridors/c", "/corridors/branch", "/routes"]
@@ -940,7 +902,7 @@ test "whatever fails, a rename happens whole or not at all, and a retry finishes
 }
 
 test "a route that's booked during a rename ends up with the new name, in a slot of its own" {
-  with_x_in_use((marta, ann) => {
+  with_route_one(x_and_y, (marta, ann) => {
     _ = marta.put("/corridors/branch", a_to("b", ["x"], x_and_y))
     (renamed, booked) = simulate(
       only: [],
@@ -954,7 +916,7 @@ test "a route that's booked during a rename ends up with the new name, in a slot
 }
 
 test "of two bays that are given one name at the same time, just one gets it" {
-  with_x_in_use((marta, ann) => {
+  with_route_one(x_and_y, (marta, ann) => {
     _ = ann.post("/routes", on_c.route("two"))
     bays = ["x", "y"]
     replies = simulate(only: [], () => tasks.map_index(2, i => rename(marta, bays[i])))
@@ -975,23 +937,10 @@ test "a booking that's retried after a rename gets its first reply, with the old
   })
 }
 
-// The corridors c and d share x at a, where Ann's route "one" stops. It passes the scene Marta, Ann
-// and the planner Bob.
-fn with_shared_x(scene: fn(TestClient, TestClient, TestClient)) {
-  with_a_to_b((marta, ann) => {
-    expect marta.put("/corridors/d", a_to("e")).status() == 201
-    expect shift_and_bays(ann.post("/routes", on_c.route("one"))) == "0 x x"
-    scene(marta, ann, new_planner("bob"))
-  })
-}
-
-fn expect_renamed(reply: Reply, station: Str, bay: Str) {
-  expect reply.status() == 409 and reply.text_at("error") == "renamed"
-  expect reply.text_at("station") == station and reply.text_at("bay") == bay
-}
-
 test "an old copy of a corridor doesn't split a renamed bay, even after a crash" {
-  with_shared_x((marta, _, bob) => {
+  with_route_one((marta, _) => {
+    expect marta.put("/corridors/d", a_to("e")).status() == 201
+    bob = new_planner("bob")
     expect rename(marta).status() == 200
     power_loss()
     start([])
@@ -1011,7 +960,9 @@ test "an old copy of a corridor doesn't split a renamed bay, even after a crash"
 }
 
 test "a name stays retired until a rename gives it to a bay again" {
-  with_shared_x((marta, _, bob) => {
+  with_route_one((marta, _) => {
+    expect marta.put("/corridors/d", a_to("e")).status() == 201
+    bob = new_planner("bob")
     expect rename(marta).status() == 200 and rename(marta, "north", "south").status() == 200
     expect_renamed(marta.put("/corridors/d", a_to("e", ["south", "north", "x"])), "a", "north")
     expect marta.put("/corridors/d", a_to("e", ["south", "spare"])).status() == 200
@@ -1126,12 +1077,9 @@ test "a retry gets the whole reply that an older release kept, and its bays' nam
   })
 }
 
-fn shift_and_trips(timetable: Reply) -> (Int, Int) {
-  (timetable.int_at("shift_seconds"), timetable.int_at("trip_count"))
-}
-
 test "a preview doesn't meet the route that it would replace, if the caller may cancel that" {
-  with_shared_x((marta, ann, bob) => {
+  with_route_one((marta, ann) => {
+    bob = new_planner("bob")
     for client in [ann, marta] {
       reply = client.post("/previews", on_c.route("one", 290))
       expect reply.status() == 200 and shift_and_trips(reply) == (0, 224)
@@ -1150,7 +1098,8 @@ test "a preview doesn't meet the route that it would replace, if the caller may 
 }
 
 test "a preview of a replacement still meets the other routes" {
-  with_shared_x((_, ann, bob) => {
+  with_route_one((_, ann) => {
+    bob = new_planner("bob")
     expect bob.post("/routes", on_c.route("two")).int_at("shift_seconds") == 30
     expect ann.post("/previews", on_c.route("one", 300)).int_at("shift_seconds") == 0
 
@@ -1179,8 +1128,9 @@ test "a preview changes nothing, and answers as booking does once its caller has
   earlier: Asks,
   ask: Ask,
 ) {
-  with_shared_x((marta, ann, bob) => {
-    clients = [marta, ann, bob]
+  with_route_one((marta, ann) => {
+    expect marta.put("/corridors/d", a_to("e")).status() == 201
+    clients = [marta, ann, new_planner("bob")]
     for it in earlier {
       _ = clients[Int(it.by)].post("/routes", it.body(it.name.name))
     }
@@ -1195,10 +1145,6 @@ test "a preview changes nothing, and answers as booking does once its caller has
     (asked_name, free_name) = ("\"name\":\"{ask.name}\"", "\"name\":\"{name}\"")
     expect preview.body == booking.body.replace(free_name, asked_name)
   })
-}
-
-fn restart_naming(name: Str) {
-  start(["MANAGER_NAME={name}", "MANAGER_PASSWORD={name} password"])
 }
 
 test "a replaced manager's token has only a member's rights, and her routes stay booked" {
@@ -1287,7 +1233,8 @@ test "of several managers, only the one who is named stays, and all do if none i
 }
 
 test "a manager lists the planners and their routes, in the order that they joined" {
-  with_shared_x((marta, ann, _) => {
+  with_route_one((marta, ann) => {
+    _ = new_planner("bob")
     abe = new_member("abe")
     expect marta.get("/planners").body
       == `{"planners":[{"name":"ann","routes":["one"]},{"name":"bob","routes":[]}],"next":null}`
@@ -1448,10 +1395,6 @@ test "of two changes and a login that use one password at once, just one change 
       expect has_access == (log_in("ann", "new password {i}").status() == 200)
     }
   })
-}
-
-fn expect_taken(reply: Reply) {
-  expect reply.status() == 409 and reply.text_at("error") == "taken" and not reply.contains("token")
 }
 
 test "a retried join logs in, but only under a key and with the present password" {

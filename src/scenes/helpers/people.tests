@@ -1,7 +1,8 @@
-// The people who call the server. Marta is the manager, and unless a scene changes it, someone's
-// password is their name followed by " password".
+// The people who call the server, and the calls that many scenes make. Marta is the manager, and
+// unless a scene changes it, someone's password is their name followed by " password".
 import json
 import server/scenarios { Reply, TestClient, anonymous, as_user }
+import ./bodies { rename_json }
 
 pub fn with_key(client: TestClient, key: Str) -> TestClient {
   client.with_header("idempotency-key", key)
@@ -22,6 +23,11 @@ pub fn log_in(name: Str, password: Str, key: Str? = none) -> Reply {
 
 pub fn change_password(client: TestClient, from: Str, to: Str) -> Reply {
   client.post("/password", json.object().put("old_password", from).put("new_password", to).finish())
+}
+
+// Renames a bay at a, by way of the corridor c.
+pub fn rename(client: TestClient, bay: Str = "x", new_name: Str = "north") -> Reply {
+  client.post("/corridors/c/rename-bay", rename_json(bay, new_name))
 }
 
 // Returns none if there's no such member.
