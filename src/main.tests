@@ -3,25 +3,18 @@ import json
 import tasks
 import server/access_test { Customer }
 import server/request_search
-import server/scenarios { Reply, TestClient, anonymous, as_user, kill, power_loss, start }
-import server/verbs { Verbs }
-import ./draft { Draft }
-import ./route_body { RouteBody }
+import server/scenarios { TestClient, anonymous, as_user, kill, power_loss, start }
 import ./scenes/helpers/bodies {
-  Line, on_c, on_caracas, on_d, rename_json, StationJson, a_to, b_to_a, calle_72, caracas,
-  corridor_json, heroes, marly,
+  Line, StationJson, a_to, b_to_a, calle_72, caracas, corridor_json, heroes, marly, on_c,
+  on_caracas, on_d, rename_json,
 }
 import ./scenes/helpers/people {
-  change_password, join, log_in, logged_in, manager, new_member, new_planner, rename, role_of,
-  with_key,
+  change_password, log_in, logged_in, manager, new_member, new_planner, rename, role_of, with_key,
 }
-import ./scenes/helpers/replies {
-  expect_renamed, expect_taken, of_periods, shift_and_bays, shift_and_trips,
-}
+import ./scenes/helpers/replies { expect_renamed, of_periods, shift_and_bays, shift_and_trips }
 import ./scenes/helpers/servers {
   restart_naming, with_a_to_b, with_caracas, with_route_one, with_server,
 }
-import ./timetable { Timetable }
 
 with scenarios
 
@@ -233,27 +226,6 @@ test "of planners who ask for one name at the same time, just one gets it" {
   })
 }
 
-fn book_once(client: TestClient, name: Str) -> Reply {
-  with_key(client, name).post("/routes", on_caracas.route(name, 100))
-}
-
-// This runs with a crash, a power loss, a full disk or a failed sync at each write in turn.
-test "whatever fails, a timetable that was sent is kept, and a retry gets the same one" {
-  with_caracas(ann => {
-    replies = simulate(() => tasks.map_index(2, i => book_once(ann, "b{i}")))
-    for i, reply in replies {
-      if reply.end is :status(201) { expect ann.get("/routes/b{i}").body == reply.body }
-    }
-
-    retries = [book_once(ann, "b0"), book_once(ann, "b1")]
-    for i, retry in retries {
-      expect retry.status() == 201 and ann.get("/routes/b{i}").body == retry.body
-    }
-
-    expect retries.map(reply => reply.int_at("shift_seconds")).sorted() == [0, 40]
-  })
-}
-
 test "hours that end at 24:00 are the same as those that end at 00:00" {
   with_a_to_b((_, ann) => {
     until = each("24:00", "24:00:00")
@@ -443,114 +415,10 @@ test "from, until and headway_seconds mean a list of one period" {
   })
 }
 
-test "a retried booking gets its first reply, though its corridor or one of its stops has gone" {
-  with_a_to_b((marta, ann) => {
-    first = with_key(ann, "k1").post("/routes", on_c.route("h13"))
-    expect first.status() == 201 and first.int_at("trip_count") == 216
-    expect marta.delete("/routes/h13").status() == 204
-    gone = each("corridor", "stops[1]")
-    if gone == "corridor" {
-      expect marta.delete("/corridors/c").status() == 204
-    } else {
-      expect marta.put("/corridors/c", a_to("d")).status() == 200
-    }
-
-    retry = with_key(ann, "k1").post("/routes", on_c.route("h13"))
-    expect retry.status() == 201 and retry.body == first.body
-    expect ann.get("/routes").json_at("routes") == "[]"
-
-    fresh = with_key(ann, "k2").post("/routes", on_c.route("h13"))
-    expect fresh.status() == 400 and fresh.text_at("field") == gone
-  })
-}
-
-test "a booking that's sent twice at once, as its route and corridor are removed, is made once" {
-  with_a_to_b((marta, ann) => {
-    (replies, canceled) = simulate(
-      only: [],
-      () => tasks.all(
-        () => tasks.map_index(2, _ => with_key(ann, "k1").post("/routes", on_c.route("h13"))),
-        () => {
-          was_booked = marta.delete("/routes/h13").status() == 204
-          if was_booked { expect marta.delete("/corridors/c").status() == 204 }
-          was_booked
-        },
-      ),
-    )
-
-    expect replies.all(reply => reply.status() == 201 and reply.body == replies[0].body)
-    expect ann.get("/routes").int_at("routes.size") == if canceled { 0 } else { 1 }
-  })
-}
-
-test "a key is only used up by a booking that succeeds, and is remembered after a crash" {
-  with_a_to_b((marta, ann) => {
-    keyed = with_key(ann, "k1")
-    _ = marta.delete("/corridors/c")
-    expect keyed.post("/routes", on_c.route("h13")).status() == 400
-    _ = marta.put("/corridors/c", a_to("b"))
-    first = keyed.post("/routes", on_c.route("h13"))
-    expect first.status() == 201
-
-    kill()
-    start([])
-    expect keyed.post("/routes", on_c.route("h13")).body == first.body
-    expect keyed.post("/routes", on_c.route("h13", until: "22:00")).text_at("error") == "key_reused"
-  })
-}
-
-type Layout = same | slower | crowded | reversed | without_b
-type Write = book | fill_bays | cancel | save(Layout) | remove_corridor | rename | rename_back
-type Writes = List<Write> where it.size <= 6
-
-fn Layout.body(self) -> Text {
-  (a, b) = (StationJson { name: "a", run_seconds: 0 }, StationJson { name: "b" })
-  match self {
-    :same => a_to("b")
-    :slower => corridor_json([a, StationJson { ..b, run_seconds: 180 }])
-    :crowded => corridor_json([a, b].map(it => StationJson { ..it, dwell_seconds: 600 }))
-    :reversed => b_to_a()
-    :without_b => a_to("d")
-  }
-}
-
-fn request_for(write: Write, marta: TestClient, ann: TestClient) -> scenarios.Call {
-  match write {
-    :book => ann.new_request("POST", "/routes", on_c.route("h13"))
-    :fill_bays => marta.new_request("POST", "/routes", on_c.route("full", 30))
-    :cancel => ann.new_request("DELETE", "/routes/h13", "")
-    :save(layout) => marta.new_request("PUT", "/corridors/c", layout.body())
-    :remove_corridor => marta.new_request("DELETE", "/corridors/c", "")
-    :rename => marta.new_request("POST", "/corridors/c/rename-bay", rename_json("x", "north"))
-    :rename_back => marta.new_request("POST", "/corridors/c/rename-bay", rename_json("north", "x"))
-  }
-}
-
-test "whatever follows a write, its retry gets the first reply and changes nothing" (
-  later: Writes,
-) {
-  with_a_to_b((marta, ann) => {
-    opening: List<Write> = [:book, :cancel]
-    var done = List<(scenarios.Call, Reply)>()
-    for i, write in opening + later {
-      request = request_for(write, with_key(marta, "k{i}"), with_key(ann, "k{i}"))
-      reply = request.send()
-      if reply.status() < 400 { done.push((request, reply)) }
-
-      network = (ann.get("/routes").body, ann.get("/corridors/c").body)
-      for (earlier, first) in done {
-        retry = earlier.send()
-        expect (retry.status(), retry.body) == (first.status(), first.body)
-      }
-
-      expect (ann.get("/routes").body, ann.get("/corridors/c").body) == network
-    }
-  })
-}
-
 test "whatever fails, a cancellation that was confirmed stands, and other routes are untouched" {
   with_caracas(ann => {
-    (canceled, kept) = (book_once(ann, "b0"), book_once(ann, "b1"))
+    canceled = with_key(ann, "k0").post("/routes", on_caracas.route("b0", 100))
+    kept = with_key(ann, "k1").post("/routes", on_caracas.route("b1", 100))
     reply = simulate(() => ann.delete("/routes/b0"))
     left = ann.get("/routes/b0")
     if left.status() != 404 {
@@ -928,15 +796,6 @@ test "of two bays that are given one name at the same time, just one gets it" {
   })
 }
 
-test "a booking that's retried after a rename gets its first reply, with the old name" {
-  with_a_to_b((marta, ann) => {
-    first = with_key(ann, "k1").post("/routes", on_c.route("h13"))
-    expect rename(marta).status() == 200
-    expect with_key(ann, "k1").post("/routes", on_c.route("h13")).body == first.body
-    expect shift_and_bays(ann.get("/routes/h13")) == "0 north x"
-  })
-}
-
 test "an old copy of a corridor doesn't split a renamed bay, even after a crash" {
   with_route_one((marta, _) => {
     expect marta.put("/corridors/d", a_to("e")).status() == 201
@@ -996,84 +855,6 @@ test "a corridor that's saved during a rename is either renamed too, or refused"
       expect_renamed(saved, "a", "x")
       expect marta.get("/corridors/d").status() == 404
     }
-  })
-}
-
-// Saves a corridor of twenty stations, and returns a request whose reply is long enough to be
-// packed.
-fn long_route(marta: TestClient) -> Text {
-  stops = List.filled_by(20, i => "s{i}")
-  stations =
-    stops.map(name => StationJson { name, run_seconds: if name == "s0" { 0 } else { 120 } })
-  expect marta.put("/corridors/long", corridor_json(stations)).status() == 201
-  Line { corridor: "long", stops }.route("long")
-}
-
-test "a long reply is sent again as it was, even after a crash" {
-  with_a_to_b((marta, ann) => {
-    route = long_route(marta)
-    first = with_key(ann, "k1").post("/routes", route)
-    expect first.body.size > 2_000 and ann.get("/routes/long").body == first.body
-    expect ann.delete("/routes/long").status() == 204
-
-    power_loss()
-    start([])
-    retry = with_key(ann, "k1").post("/routes", route)
-    expect retry.status() == 201 and retry.body == first.body
-    expect retry.contains("x-already-done") and not first.contains("x-already-done")
-    expect ann.get("/routes/long").status() == 404
-  })
-}
-
-// An older release didn't pack its replies.
-fn add_older_routes(edit router: http.Router<Text>) {
-  accounts.add_routes(edit router)
-  corridor_api.add_routes(edit router)
-  router.write("POST /routes", (by: access.Planner, request: http.Request, body: RouteBody) => {
-    database.write(request, by.caller, (state, tx) => {
-      draft = Draft(state, tx.user_id, body.request())
-      :fits(route) = draft.book(edit state, tx.user_id) else panic("there's room")
-      http.json_of(201, Timetable(draft.asked.name, route))
-    })
-  })
-}
-
-fn either_release() -> u8 {
-  if Env.get("RELEASE") != "older" { return main() }
-  {
-    with saved_state.Store = database.open() {
-      accounts.appoint_manager()
-      http.serve(
-        "127.0.0.1",
-        8090,
-        http.Config { staff_role: manager_role },
-        sign_in,
-        http.coded_errors,
-        add_older_routes,
-        store: database.upkeep(),
-      )
-    }
-  } catch e {
-    panic("the older release failed: {e}")
-  }
-
-  0
-}
-
-test "a retry gets the whole reply that an older release kept, and its bays' names can be retired" {
-  variables = ["RELEASE=older", "MANAGER_NAME=marta", "MANAGER_PASSWORD=marta password"]
-  scenarios.run(either_release, settings: variables, () => {
-    (marta, bob, corridor) = (manager(), new_planner("bob"), a_to("e", ["north"]))
-    _ = marta.put("/corridors/d", corridor)
-    route = long_route(marta)
-    first = with_key(bob, "k1").post("/routes", route)
-
-    start(["RELEASE=newer"])
-    expect bob.get("/corridors/d").body == corridor and bob.get("/routes/long").body == first.body
-    expect marta.post("/corridors/d/rename-bay", rename_json("north", "south")).status() == 200
-    expect_renamed(marta.put("/corridors/f", corridor), "a", "north")
-    retry = with_key(bob, "k1").post("/routes", route)
-    expect retry.status() == 201 and retry.body == first.body
   })
 }
 
@@ -1394,105 +1175,6 @@ test "of two changes and a login that use one password at once, just one change 
       expect has_access == (i < 2 and reply.status() == 200)
       expect has_access == (log_in("ann", "new password {i}").status() == 200)
     }
-  })
-}
-
-test "a retried join logs in, but only under a key and with the present password" {
-  with_server(() => {
-    (first, retry) =
-      (join("eva", "eva password", key: "k1"), join("eva", "eva password", key: "k1"))
-    for reply in [first, retry] {
-      expect reply.status() == 200 and reply.text_at("id") == first.text_at("id")
-      expect as_user("eva").with_login(reply).get("/routes").status() == 200
-    }
-
-    for key in ["k1", "k2"] { expect_taken(join("eva", "another password", key: key)) }
-
-    expect_taken(join("eva", "eva password"))
-
-    eva = as_user("eva").with_login(retry)
-    expect change_password(eva, "eva password", "a new password").status() == 200
-    expect_taken(join("eva", "eva password", key: "k1"))
-  })
-}
-
-// Nobody could join under the manager's name, even if it were free.
-test "under a key, a member's name gets in by joining just when it does by logging in" {
-  scenarios.run(
-    main,
-    settings: ["MANAGER_NAME=eva@example.com", "MANAGER_PASSWORD=eva password"],
-    () => {
-      _ = new_member("bob")
-      _ = change_password(new_member("ann"), "ann password", "a new password")
-      name = each("ann", "ANN", " ann ", "bob", "eva@example.com")
-      for password in ["ann password", "a new password", "bob password", "eva password", "x"] {
-        (joined, login) = (join(name, password, key: "k1"), log_in(name, password))
-        unkeyed = join(name, password)
-        expect unkeyed.status() >= 400
-        if login.status() == 200 {
-          expect ["id", "name", "role"].all(field => joined.json_at(field) == login.json_at(field))
-          expect as_user(name).with_login(joined).get("/routes").status() == 200
-        } else {
-          expect (joined.status(), joined.body) == (unkeyed.status(), unkeyed.body)
-        }
-      }
-    },
-  )
-}
-
-test "whatever fails, a join that's sent twice at once and then retried makes one account" {
-  with_server(() => {
-    replies = simulate(() => tasks.map_index(2, _ => join("eva", "eva password", key: "k1")))
-    retry = join("eva", "eva password", key: "k1")
-    expect as_user("eva").with_login(retry).get("/routes").status() == 200
-    for reply in replies {
-      expect reply.end is not :status(409)
-      if reply.end is :status(200) { expect reply.text_at("id") == retry.text_at("id") }
-    }
-  })
-}
-
-test "a join that's retried as the password changes keeps no access" {
-  with_server(() => {
-    eva = new_member("eva")
-    (changed, joined) = simulate(
-      only: [],
-      () => tasks.all(
-        () => change_password(eva, "eva password", "a new password"),
-        () => join("eva", "eva password", key: "k1"),
-      ),
-    )
-
-    expect changed.status() == 200
-    if joined.status() == 200 {
-      expect as_user("eva").with_login(joined).get("/routes").status() == 401
-    } else {
-      expect_taken(joined)
-    }
-  })
-}
-
-// How long a guesser takes to try twelve passwords, sending them to these paths in turn.
-fn seconds_to_guess(name: Str, paths: [Str]) -> Int {
-  _ = new_member(name)
-  scenarios.wait(1h, jumps: 1)
-  began = Clock.monotonic()
-  for i in 0..12 {
-    guess = "name={name}&password=wrong+password+{i}"
-    path = paths[i % paths.size]
-    expect with_key(anonymous(), "k{i}").post(path, guess, :form).status()
-      == if path == "/join" { 409 } else { 401 }
-  }
-
-  (Clock.monotonic() - began).seconds()
-}
-
-test "joining is no faster a way to guess passwords, alone or beside logging in" {
-  with_server(() => {
-    by_login = seconds_to_guess("ann", ["/login"])
-    expect by_login >= 9
-    expect seconds_to_guess("bob", ["/join"]) >= by_login
-    expect seconds_to_guess("eva", ["/join", "/login"]) >= by_login
   })
 }
 

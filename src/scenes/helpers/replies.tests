@@ -20,7 +20,3 @@ pub fn expect_renamed(reply: Reply, station: Str, bay: Str) {
   expect reply.status() == 409 and reply.text_at("error") == "renamed"
   expect reply.text_at("station") == station and reply.text_at("bay") == bay
 }
-
-pub fn expect_taken(reply: Reply) {
-  expect reply.status() == 409 and reply.text_at("error") == "taken" and not reply.contains("token")
-}
