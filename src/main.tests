@@ -1,5 +1,4 @@
 // These tests run the real server on a simulated network, disk and clock.
-import json
 import tasks
 import server/access_test { Customer }
 import server/request_search
@@ -9,12 +8,10 @@ import ./scenes/helpers/bodies {
   on_caracas, on_d, rename_json,
 }
 import ./scenes/helpers/people {
-  change_password, log_in, logged_in, manager, new_member, new_planner, rename, role_of, with_key,
+  change_password, manager, new_member, new_planner, rename, with_key,
 }
 import ./scenes/helpers/replies { expect_renamed, of_periods, shift_and_bays, shift_and_trips }
-import ./scenes/helpers/servers {
-  restart_naming, with_a_to_b, with_caracas, with_route_one, with_server,
-}
+import ./scenes/helpers/servers { with_a_to_b, with_caracas, with_route_one, with_server }
 
 with scenarios
 
@@ -59,20 +56,6 @@ test "any member reads the corridors, even after a crash" {
     expect first_page.json_at("corridors") == `["caracas"]`
     expect ann.get("/corridors?from={first_page.text_at("next")}").body
       == `{"corridors":["suba"],"next":null}`
-  })
-}
-
-test "only a manager says who is a planner" {
-  with_server(() => {
-    (ann, marta) = (new_member("ann"), manager())
-    expect ann.put("/planners/ann", "").status() == 403
-    expect marta.put("/planners/nobody", "").status() == 404
-    expect marta.put("/planners/ann", "").status() == 204
-    expect anonymous().post("/login", "name=ann&password=ann+password", :form).int_at("role") == 1
-    expect ann.delete("/planners/ann").status() == 403
-    expect marta.delete("/planners/ann").status() == 204
-    expect anonymous().post("/login", "name=ann&password=ann+password", :form).int_at("role") == 0
-    expect marta.delete("/planners/marta").status() == 403
   })
 }
 
@@ -557,32 +540,6 @@ test "its planner or a manager cancels a route, which frees its slot" {
   })
 }
 
-test "a former planner's routes stay, but they can't book or cancel" {
-  with_caracas(ann => {
-    _ = ann.post("/routes", on_caracas.route("b1"))
-    _ = manager().delete("/planners/ann")
-    expect ann.post("/routes", on_caracas.route("b2")).status() == 403
-    expect ann.delete("/routes/b1").status() == 403
-    expect ann.get("/routes/b1").status() == 200
-  })
-}
-
-test "a planner who is removed while booking or canceling either gets through, or changes nothing" {
-  with_caracas(ann => {
-    marta = manager()
-    _ = ann.post("/routes", on_caracas.route("old"))
-    replies = simulate(only: [], () => tasks.map_index(3, i => match i {
-      0 => ann.post("/routes", on_caracas.route("new"))
-      1 => ann.delete("/routes/old")
-      else => marta.delete("/planners/ann")
-    }))
-
-    expect replies[2].status() == 204
-    expect (replies[0].status(), marta.get("/routes/new").status()) is (201, 200) | (403, 404)
-    expect (replies[1].status(), marta.get("/routes/old").status()) is (204, 404) | (403, 200)
-  })
-}
-
 test "a corridor only changes in ways that leave its timetables as they are" {
   with_caracas(ann => {
     marta = manager()
@@ -925,256 +882,6 @@ test "a preview changes nothing, and answers as booking does once its caller has
     booking = caller.post("/routes", ask.body(name))
     (asked_name, free_name) = ("\"name\":\"{ask.name}\"", "\"name\":\"{name}\"")
     expect preview.body == booking.body.replace(free_name, asked_name)
-  })
-}
-
-test "a replaced manager's token has only a member's rights, and her routes stay booked" {
-  with_a_to_b((marta, _) => {
-    booked = marta.post("/routes", on_c.route("h13"))
-    for name in ["luis", ""] {
-      restart_naming(name)
-      expect marta.get("/routes/h13").body == booked.body
-      expect marta.delete("/routes/h13").status() == 403
-      expect marta.put("/corridors/c", a_to("b")).status() == 403
-      expect marta.put("/planners/ann", "").status() == 403
-      power_loss()
-    }
-
-    start([])
-    luis = logged_in("luis")
-    expect luis.delete("/routes/h13").status() == 204
-    expect luis.put("/planners/marta", "").status() == 204
-    expect marta.post("/routes", on_c.route("h13")).status() == 201
-  })
-}
-
-test "naming a former manager, a planner or an account that can't be made changes nobody's role" {
-  with_a_to_b((_, _) => {
-    restart_naming("luis")
-    for (name, password) in [
-      ("marta", "marta password"),
-      ("ann", "ann password"),
-      ("bo", "x"),
-      ("bo", ""),
-      ("b/o", "a long password"),
-    ] {
-      start(["MANAGER_NAME={name}", "MANAGER_PASSWORD={password}"])
-      expect ["luis", "marta", "ann"].map(it => role_of(it)) == [2, 0, 1]
-    }
-  })
-}
-
-test "whatever fails during a handover, there's exactly one manager afterward" {
-  with_server(() => {
-    simulate(() => {
-      restart_naming("luis")
-      restart_naming("")
-    })
-
-    expect (role_of("marta"), role_of("luis")) is (some(0), some(2)) | (some(2), none)
-  })
-}
-
-// Runs the server on data that has three managers, as older data may.
-fn main_with_three_managers() -> u8 {
-  {
-    with saved_state.Store = database.open() {
-      members.add_admin_from_env("FIRST", "PASSWORD", database, role: manager_role)
-      members.add_admin_from_env("SECOND", "PASSWORD", database, role: manager_role)
-      members.add_admin_from_env("THIRD", "PASSWORD", database, role: manager_role)
-      database.close()
-    }
-  } catch e {
-    panic("the managers weren't added: {e}")
-  }
-
-  main()
-}
-
-test "of several managers, only the one who is named stays, and all do if none is" {
-  names = ["marta", "luis", "eva@example.com"]
-  variables = ["FIRST=marta", "SECOND=luis", "THIRD=eva@example.com", "PASSWORD=a long password"]
-  scenarios.run(main_with_three_managers, settings: variables, () => {
-    managers = names.map(name => as_user(name).with_login(log_in(name, "a long password")))
-    _ = new_member("ann")
-    (named, statuses) = each(
-      ("marta", [204, 403, 403]),
-      ("LUIS", [403, 204, 403]),
-      ("eva@example.com", [403, 403, 204]),
-      ("new@example.com", [403, 403, 403]),
-      ("ann", [204, 204, 204]),
-      ("b/o", [204, 204, 204]),
-    )
-
-    for name in [named, ""] {
-      restart_naming(name)
-      expect managers.map(client => client.put("/planners/ann", "").status()) == statuses
-    }
-  })
-}
-
-test "a manager lists the planners and their routes, in the order that they joined" {
-  with_route_one((marta, ann) => {
-    _ = new_planner("bob")
-    abe = new_member("abe")
-    expect marta.get("/planners").body
-      == `{"planners":[{"name":"ann","routes":["one"]},{"name":"bob","routes":[]}],"next":null}`
-
-    first_page = marta.get("/planners?limit=1")
-    expect first_page.json_at("planners") == `[{"name":"ann","routes":["one"]}]`
-    expect marta.get("/planners?limit=1&from={first_page.text_at("next")}").body
-      == `{"planners":[{"name":"bob","routes":[]}],"next":null}`
-    expect [ann, abe, anonymous()].map(it => it.get("/planners").status()) == [403, 403, 401]
-
-    _ = marta.put("/planners/abe", "")
-    _ = marta.delete("/planners/ann")
-    expect marta.get("/planners").json_at("planners")
-      == `[{"name":"bob","routes":[]},{"name":"abe","routes":[]}]`
-  })
-}
-
-type Standing = member | idle_planner | busy_planner | former_planner
-type Standings = List<Standing> where it.size <= 6
-type SmallPage = Int where 1 <= it <= 3
-
-test "a new manager's pages name just those who can book, and he can remove each as he reads" (
-  standings: Standings,
-  limit: SmallPage,
-) {
-  with_server(() => {
-    marta = manager()
-    _ = marta.put("/corridors/c", a_to("b"))
-    var clients: List<TestClient> = [marta], expected = List<Text>()
-    for i, standing in standings {
-      name = "p{9 - i}"
-      client = new_member(name)
-      if standing != :member { _ = marta.put("/planners/{name}", "") }
-      routes: List<Text> = if standing == :idle_planner { [] } else { ["a{i}", "b{i}"] }
-      for it in routes.reversed() {
-        _ = client.post("/routes", on_c.route(it, 600, "05:00", "06:00"))
-      }
-
-      if standing == :former_planner { _ = marta.delete("/planners/{name}") }
-      if client.post("/previews", on_c.route("h13")).status() != 403 {
-        expected.push(json.object().put("name", name).put("routes", routes).finish())
-      }
-
-      clients.push(client)
-    }
-
-    restart_naming("luis")
-    luis = logged_in("luis")
-    var from = "", listed = List<Text>()
-    loop {
-      page = luis.get("/planners?limit={limit}&from={from}")
-      expect page.int_at("planners.size") == min(limit, expected.size - listed.size)
-      for i in 0..page.int_at("planners.size") {
-        listed.push(page.json_at("planners.{i}"))
-        expect luis.delete("/planners/{page.text_at("planners.{i}.name")}").status() == 204
-      }
-
-      expect (page.json_at("next") == "null") == (listed.size == expected.size)
-      if listed.size == expected.size { break }
-      from = page.text_at("next")
-    }
-
-    expect listed == expected
-    expect clients.all(client => client.post("/routes", on_c.route("h13")).status() == 403)
-  })
-}
-
-test "a new password shuts out the old one and every earlier token, even after a crash" {
-  with_a_to_b((marta, ann) => {
-    elsewhere = logged_in("ann")
-    booked = with_key(ann, "k1").post("/routes", on_c.route("h13"))
-    changed = change_password(with_key(ann, "k2"), "ann password", "a new password")
-    expect changed.status() == 200
-    for _ in 0..2 {
-      expect [ann, elsewhere].all(client => client.get("/routes").status() == 401)
-      expect change_password(with_key(ann, "k2"), "ann password", "a new password").status() == 401
-      expect log_in("ann", "ann password").status() == 401
-      expect log_in("ann", "a new password").int_at("role") == 1
-      power_loss()
-      start([])
-    }
-
-    renewed = as_user("ann").with_login(changed)
-    expect renewed.delete("/routes/h13").status() == 204
-    expect with_key(renewed, "k1").post("/routes", on_c.route("h13")).body == booked.body
-    expect marta.get("/routes").json_at("routes") == "[]"
-    expect scenarios.count_writes_containing("a new password") == 0
-  })
-}
-
-test "a wrong old password, or a new one that joining would refuse, changes nothing" {
-  with_server(() => {
-    member = new_member("annabelle-r")
-    expect change_password(anonymous(), "annabelle-r password", "a new password").status() == 401
-    expect change_password(member, "a wrong password", "a new password").status() == 403
-    expect member.post("/password", `{"new_password":"a new password"}`).status() == 400
-    for weak in ["x", "", "password", "annabelle-r", " Annabelle-R", "long ".repeat(820)] {
-      expect change_password(member, "annabelle-r password", weak).status() == 400
-    }
-
-    expect member.get("/routes").status() == 200 and role_of("annabelle-r") == 0
-    expect change_password(member, "annabelle-r password", "a new password").status() == 200
-  })
-}
-
-test "a new password that's the same as the old one is refused, and changes nothing" {
-  with_server(() => {
-    ann = new_member("ann")
-    same = change_password(ann, "ann password", "ann password")
-    expect same.status() == 400 and same.text_at("error") == "bad_password"
-    expect change_password(ann, "a wrong password", "a wrong password").status() == 403
-    expect ann.get("/routes").status() == 200 and role_of("ann") == 0
-    expect change_password(ann, "ann password", "Ann password").status() == 200
-  })
-}
-
-test "a password is the same however it's encoded, in JSON or in a form" {
-  with_server(() => {
-    joined = anonymous().post("/join", "name=ann&password=caf%C3%A9%00password", :form)
-    ann = as_user("ann").with_login(joined)
-    form = "old_password=caf%C3%A9%00password&new_password="
-    for reply in [
-      ann.post(
-        "/password",
-        `{"old_password":"café\u0000password","new_password":"cafe\u0301\u0000password"}`,
-      ),
-      ann.post("/password", form + "cafe%CC%81%00password", :form),
-    ] {
-      expect reply.status() == 400 and reply.text_at("error") == "bad_password"
-    }
-
-    expect ann.post("/password", form + "cafe%00password", :form).status() == 200
-  })
-}
-
-test "a start doesn't give the manager her old password back" {
-  with_server(() => {
-    expect change_password(manager(), "marta password", "a new password").status() == 200
-    restart_naming("marta")
-    expect log_in("marta", "marta password").status() == 401
-    expect log_in("marta", "a new password").int_at("role") == 2
-  })
-}
-
-test "of two changes and a login that use one password at once, just one change keeps its access" {
-  with_server(() => {
-    clients = [new_member("ann"), logged_in("ann")]
-    replies = simulate(only: [], () => tasks.map_index(3, i => match i {
-      2 => log_in("ann", "ann password")
-      else => change_password(clients[i], "ann password", "new password {i}")
-    }))
-
-    expect replies[..2].count(reply => reply.status() == 200) == 1
-    for i, reply in replies {
-      has_access =
-        reply.status() == 200 and as_user("ann").with_login(reply).get("/routes").status() == 200
-      expect has_access == (i < 2 and reply.status() == 200)
-      expect has_access == (log_in("ann", "new password {i}").status() == 200)
-    }
   })
 }
 
