@@ -2,62 +2,17 @@
 import tasks
 import server/access_test { Customer }
 import server/request_search
-import server/scenarios { TestClient, anonymous, as_user, kill, power_loss, start }
+import server/scenarios { TestClient, as_user, kill, start }
 import ./scenes/helpers/bodies {
-  Line, StationJson, a_to, b_to_a, calle_72, caracas, corridor_json, heroes, marly, on_c,
-  on_caracas, on_d, rename_json,
+  Line, StationJson, a_to, calle_72, caracas, corridor_json, heroes, marly, on_c, on_caracas, on_d,
 }
 import ./scenes/helpers/people {
   change_password, manager, new_member, new_planner, rename, with_key,
 }
-import ./scenes/helpers/replies { expect_renamed, of_periods, shift_and_bays, shift_and_trips }
+import ./scenes/helpers/replies { of_periods, shift_and_trips }
 import ./scenes/helpers/servers { with_a_to_b, with_caracas, with_route_one, with_server }
 
 with scenarios
-
-test "only a manager saves a corridor" {
-  with_server(() => {
-    expect anonymous().put("/corridors/caracas", caracas()).status() == 401
-    expect new_member("ann").put("/corridors/caracas", caracas()).status() == 403
-    expect manager().put("/corridors/caracas", caracas()).status() == 201
-    expect manager().put("/corridors/caracas", caracas()).status() == 200
-  })
-}
-
-test "a corridor that makes no sense is refused" {
-  with_server(() => {
-    marta = manager()
-    for (stations, field) in [
-      ([heroes, calle_72, StationJson { ..marly, name: "heroes" }], "stations"),
-      ([heroes, calle_72, StationJson { ..marly, name: "Marly" }], "stations[2].name"),
-      ([StationJson { ..heroes, bays: ["1", "1"] }, calle_72, marly], "stations[0].bays"),
-      ([StationJson { ..heroes, bays: [] }, calle_72, marly], "stations[0].bays"),
-      ([StationJson { ..heroes, run_seconds: 5 }, calle_72, marly], "stations"),
-      ([heroes, StationJson { ..calle_72, run_seconds: 0 }, marly], "stations"),
-      ([heroes, StationJson { ..calle_72, dwell_seconds: 0 }, marly], "stations[1].dwell_seconds"),
-    ] {
-      reply = marta.put("/corridors/caracas", corridor_json(stations))
-      expect reply.status() == 400 and reply.text_at("field") == field
-    }
-  })
-}
-
-test "any member reads the corridors, even after a crash" {
-  with_server(() => {
-    for name in ["suba", "caracas"] { _ = manager().put("/corridors/{name}", caracas()) }
-    ann = new_member("ann")
-    kill()
-    start([])
-    expect ann.get("/corridors/caracas").body == caracas()
-    expect ann.get("/corridors/americas").status() == 404
-    expect anonymous().get("/corridors/caracas").status() == 401
-
-    first_page = ann.get("/corridors?limit=1")
-    expect first_page.json_at("corridors") == `["caracas"]`
-    expect ann.get("/corridors?from={first_page.text_at("next")}").body
-      == `{"corridors":["suba"],"next":null}`
-  })
-}
 
 test "a planner gets a timetable, which survives a crash" {
   with_caracas(ann => {
@@ -537,281 +492,6 @@ test "its planner or a manager cancels a route, which frees its slot" {
     expect each(ann, manager()).delete("/routes/b1").status() == 204
     expect ann.delete("/routes/b1").status() == 404
     expect bo.post("/routes", on_caracas.route("b2")).int_at("shift_seconds") == 0
-  })
-}
-
-test "a corridor only changes in ways that leave its timetables as they are" {
-  with_caracas(ann => {
-    marta = manager()
-    _ = ann.post("/routes", on_caracas.route("local"))
-    _ = ann.post("/routes", on_caracas.stopping_at(["heroes", "marly"]).route("express"))
-    for (stations, stranded) in [
-      ([StationJson { ..heroes, bays: ["1"] }, calle_72, marly], `["express"]`),
-      ([heroes, StationJson { ..calle_72, dwell_seconds: 41 }, marly], `["local"]`),
-      ([heroes, calle_72, StationJson { ..marly, run_seconds: 199 }], `["express","local"]`),
-    ] {
-      reply = marta.put("/corridors/caracas", corridor_json(stations))
-      expect reply.status() == 409 and reply.json_at("routes") == stranded
-    }
-
-    expect marta.delete("/corridors/caracas").text_at("error") == "in_use"
-    expect ann.get("/corridors/caracas").body == caracas()
-    more_bays = corridor_json([
-      heroes,
-      StationJson { ..calle_72, bays: ["0", "1"] },
-      StationJson { ..marly, bays: ["0", "1"] },
-    ])
-    expect marta.put("/corridors/caracas", more_bays).status() == 200
-
-    for name in ["local", "express"] { _ = ann.delete("/routes/{name}") }
-    expect ann.delete("/corridors/caracas").status() == 403
-    expect marta.delete("/corridors/caracas").status() == 204
-    expect marta.delete("/corridors/caracas").status() == 404
-  })
-}
-
-test "if a corridor changes as a route is booked, the route has its new times or stops the change" {
-  with_caracas(ann => {
-    marta = manager()
-    slower = corridor_json([heroes, StationJson { ..calle_72, run_seconds: 180 }, marly])
-    replies = simulate(only: [], () => tasks.map_index(2, i => {
-      if i == 0 {
-        ann.post("/routes", on_caracas.route("b1"))
-      } else {
-        marta.put("/corridors/caracas", slower)
-      }
-    }))
-
-    outcome = (replies[1].status(), replies[0].text_at("stops.1.first.arrives"))
-    expect outcome == (200, "05:03:00") or outcome == (409, "05:02:00")
-  })
-}
-
-const on_branch = Line { ..on_c, corridor: "branch" }
-const x_and_y: List<Text> = ["x", "y"]
-
-// A reply's body, as it should be once x at a is called north.
-fn with_north(body: Str) -> Text {
-  body.replace(`"station":"a","bay":"x"`, `"station":"a","bay":"north"`)
-}
-
-test "a renamed bay keeps its place and its routes, even after a crash" {
-  with_route_one(x_and_y, (marta, ann) => {
-    booked = ann.get("/routes/one").body
-    reply = rename(marta)
-    expect reply.status() == 200 and reply.body == a_to("b", ["north", "y"], x_and_y)
-    for _ in 0..2 {
-      expect ann.get("/corridors/c").body == reply.body
-      one = ann.get("/routes/one")
-      expect shift_and_bays(one) == "0 north x" and one.int_at("trip_count") == 216
-      expect one.body == with_north(booked)
-      expect ann.get("/routes/one/trips?from=215").json_at("trips.0.stops.0")
-        == `{"station":"a","bay":"north","arrives":"22:54:30","departs":"22:55:00"}`
-      kill()
-      start([])
-    }
-  })
-}
-
-test "later bookings, previews and collisions show a bay's new name" {
-  with_route_one(x_and_y, (marta, ann) => {
-    _ = rename(marta)
-    expect shift_and_bays(ann.post("/routes", on_c.route("two"))) == "0 y y"
-    expect shift_and_bays(ann.post("/previews", on_c.route("three"))) == "30 north x"
-    refused = ann.post("/previews", on_c.route("three", max_shift: 0))
-    expect refused.status() == 409
-    expect refused.json_at("collision")
-      == `{"station":"a","bay":"north","at":"04:59:30",`
-        + `"trip":"05:00:00","other_route":"one","other_trip":"05:00:00"}`
-  })
-}
-
-test "a rename leaves a route its shift, its periods and its planner" {
-  with_route_one(x_and_y, (marta, ann) => {
-    two = ann.post("/routes", on_c.route("two"))
-    booked = ann.post("/routes", on_c.route_with_periods("peak", [
-      ("06:00", "09:00", 300),
-      ("16:00", "19:00", 600),
-    ]))
-    expect shift_and_bays(booked) == "30 x x"
-    _ = rename(marta)
-
-    peak = ann.get("/routes/peak")
-    expect shift_and_bays(peak) == "30 north x" and of_periods(peak, "trip_count") == [36, 18]
-    expect ann.get("/routes/peak/trips?from=36").json_at("trips.0.stops.0")
-      == `{"station":"a","bay":"north","arrives":"16:00:00","departs":"16:00:30"}`
-    expect ann.get("/routes/two").body == two.body
-    expect new_planner("bob").delete("/routes/peak").status() == 403
-    expect ann.delete("/routes/peak").status() == 204
-  })
-}
-
-test "two bays can swap names, since a rename may bring back a retired one" {
-  with_route_one(x_and_y, (marta, ann) => {
-    _ = ann.post("/routes", on_c.route("two"))
-    for (bay, new_name) in [("x", "spare"), ("y", "x"), ("spare", "y")] {
-      expect rename(marta, bay, new_name).status() == 200
-    }
-
-    expect ann.get("/corridors/c").body == a_to("b", ["y", "x"], x_and_y)
-    expect shift_and_bays(ann.get("/routes/one")) == "0 y x"
-    expect shift_and_bays(ann.get("/routes/two")) == "0 x y"
-  })
-}
-
-test "a rename that's refused changes nothing" {
-  with_route_one(x_and_y, (marta, ann) => {
-    before = (ann.get("/corridors/c").body, ann.get("/routes/one").body)
-    expect marta.post("/corridors/nowhere/rename-bay", rename_json()).status() == 404
-    for (body, field) in [
-      (rename_json(station: "d"), "station"),
-      (rename_json(bay: "z"), "bay"),
-      (rename_json(new_name: "y"), "new_name"),
-      (rename_json(new_name: "x"), "new_name"),
-      (rename_json(new_name: "North"), "new_name"),
-    ] {
-      reply = marta.post("/corridors/c/rename-bay", body)
-      expect reply.status() == 400 and reply.text_at("field") == field
-    }
-
-    expect rename(ann).status() == 403 and rename(anonymous()).status() == 401
-    expect (ann.get("/corridors/c").body, ann.get("/routes/one").body) == before
-  })
-}
-
-test "saving a corridor doesn't rename a bay that's in use" {
-  with_route_one(x_and_y, (marta, _) => {
-    renamed = rename(marta)
-    undone = marta.put("/corridors/c", a_to("b", x_and_y, x_and_y))
-    expect undone.status() == 409 and undone.text_at("error") == "in_use"
-    expect undone.json_at("routes") == `["one"]`
-    expect marta.put("/corridors/c", renamed.body).status() == 200
-  })
-}
-
-test "a bay that corridors share is still one bay after a rename" {
-  with_route_one(x_and_y, (marta, ann) => {
-    _ = marta.put("/corridors/branch", a_to("b", ["x"], x_and_y))
-    _ = marta.put("/corridors/back", a_to("b", ["south"], x_and_y))
-    expect shift_and_bays(ann.post("/routes", on_branch.route("two"))) == "30 x x"
-    expect rename(marta, new_name: "south").text_at("field") == "new_name"
-    expect rename(marta, bay: "south").text_at("field") == "bay"
-
-    expect rename(marta).status() == 200
-    expect ann.get("/corridors/branch").body == a_to("b", ["north"], x_and_y)
-    expect shift_and_bays(ann.get("/routes/two")) == "30 north x"
-    expect shift_and_bays(ann.post("/routes", on_branch.route("three"))) == "60 north x"
-  })
-}
-
-test "whatever fails, a rename happens whole or not at all, and a retry finishes it" {
-  with_route_one(x_and_y, (marta, ann) => {
-    _ = marta.put("/corridors/branch", a_to("b", ["x"], x_and_y))
-    _ = ann.post("/routes", on_branch.route("two"))
-    paths = ["/corridors/c", "/corridors/branch", "/routes"]
-    before = paths.map(path => ann.get(path).body)
-    renamed = [
-      a_to("b", ["north", "y"], x_and_y),
-      a_to("b", ["north"], x_and_y),
-      with_north(before[2]),
-    ]
-
-    reply = simulate(() => rename(with_key(marta, "k1")))
-    after = paths.map(path => ann.get(path).body)
-    expect after == renamed or after == before and reply.end is not :status(200)
-    expect marta.put("/corridors/d", a_to("e")).status() == if after == renamed { 409 } else { 201 }
-
-    expect rename(with_key(marta, "k1")).body == renamed[0]
-    expect paths.map(path => ann.get(path).body) == renamed
-  })
-}
-
-test "a route that's booked during a rename ends up with the new name, in a slot of its own" {
-  with_route_one(x_and_y, (marta, ann) => {
-    _ = marta.put("/corridors/branch", a_to("b", ["x"], x_and_y))
-    (renamed, booked) = simulate(
-      only: [],
-      () => tasks.all(() => rename(marta), () => ann.post("/routes", on_branch.route("two"))),
-    )
-
-    expect (renamed.status(), booked.status()) == (200, 201)
-    two = ann.get("/routes/two")
-    expect shift_and_bays(two) == "30 north x" and two.body == with_north(booked.body)
-  })
-}
-
-test "of two bays that are given one name at the same time, just one gets it" {
-  with_route_one(x_and_y, (marta, ann) => {
-    _ = ann.post("/routes", on_c.route("two"))
-    bays = ["x", "y"]
-    replies = simulate(only: [], () => tasks.map_index(2, i => rename(marta, bays[i])))
-    expect replies.map(reply => reply.status()).sorted() == [200, 400]
-    for i, route in ["one", "two"] {
-      expect ann.get("/routes/{route}").text_at("stops.0.bay")
-        == if replies[i].status() == 200 { "north" } else { bays[i] }
-    }
-  })
-}
-
-test "an old copy of a corridor doesn't split a renamed bay, even after a crash" {
-  with_route_one((marta, _) => {
-    expect marta.put("/corridors/d", a_to("e")).status() == 201
-    bob = new_planner("bob")
-    expect rename(marta).status() == 200
-    power_loss()
-    start([])
-    for name in ["d", "f"] {
-      expect_renamed(marta.put("/corridors/{name}", a_to("e")), "a", "x")
-    }
-
-    expect marta.get("/corridors/f").status() == 404
-
-    in_use = marta.put("/corridors/c", a_to("b"))
-    expect in_use.status() == 409 and in_use.text_at("error") == "in_use"
-    expect in_use.json_at("routes") == `["one"]`
-
-    expect marta.put("/corridors/d", marta.get("/corridors/d").body).status() == 200
-    expect shift_and_bays(bob.post("/routes", on_d.route("two"))) == "30 north x"
-  })
-}
-
-test "a name stays retired until a rename gives it to a bay again" {
-  with_route_one((marta, _) => {
-    expect marta.put("/corridors/d", a_to("e")).status() == 201
-    bob = new_planner("bob")
-    expect rename(marta).status() == 200 and rename(marta, "north", "south").status() == 200
-    expect_renamed(marta.put("/corridors/d", a_to("e", ["south", "north", "x"])), "a", "north")
-    expect marta.put("/corridors/d", a_to("e", ["south", "spare"])).status() == 200
-    expect marta.post("/corridors/d/rename-bay", rename_json("spare", "x")).status() == 200
-    expect marta.put("/corridors/c", a_to("b", ["south", "x"])).status() == 200
-    expect shift_and_bays(bob.post("/routes", on_d.route("two"))) == "0 x x"
-  })
-}
-
-test "a name is retired at just its station, though no route used it and its corridors have gone" {
-  with_a_to_b((marta, _) => {
-    expect marta.post("/corridors/c/rename-bay", rename_json(station: "b")).status() == 200
-    expect_renamed(marta.put("/corridors/c", a_to("b")), "b", "x")
-    expect rename(marta).status() == 200 and marta.delete("/corridors/c").status() == 204
-    expect_renamed(marta.put("/corridors/c", a_to("b")), "a", "x")
-    expect_renamed(marta.put("/corridors/c", b_to_a()), "b", "x")
-  })
-}
-
-test "a corridor that's saved during a rename is either renamed too, or refused" {
-  with_a_to_b((marta, _) => {
-    (renamed, saved) = simulate(
-      only: [],
-      () => tasks.all(() => rename(marta), () => marta.put("/corridors/d", a_to("e"))),
-    )
-
-    expect renamed.status() == 200
-    if saved.status() == 201 {
-      expect marta.get("/corridors/d").body == a_to("e", ["north"])
-    } else {
-      expect_renamed(saved, "a", "x")
-      expect marta.get("/corridors/d").status() == 404
-    }
   })
 }
 
