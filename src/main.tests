@@ -1,13 +1,17 @@
-// These tests cover every HTTP route at once, and src/scenes/ has a file for each subject. All of
+// These tests are about the server as a whole, and src/scenes/ has a file for each subject. All of
 // them run the real server on a simulated network, disk and clock.
 import server/access_test { Customer }
 import server/request_search
-import server/scenarios { as_user }
+import server/scenarios { anonymous, as_user }
 import ./scenes/helpers/bodies { a_to, caracas, on_c, on_caracas }
 import ./scenes/helpers/people { change_password, manager, new_member, new_planner, rename }
 import ./scenes/helpers/servers { with_server }
 
 with scenarios
+
+test "anyone may ask whether the server is up" {
+  with_server(() => { expect anonymous().get("/healthz").status() == 200 })
+}
 
 // Everyone shares the corridors and routes, so a "customer" is a planner and a plain member.
 fn set_up_customer(name: Str) -> Customer {

@@ -1,10 +1,11 @@
-// Booking a route that has one period, reading its trips, and canceling it.
+// Booking a route that has one period, and canceling it.
 import tasks
 import server/scenarios { kill, start }
 import ./helpers/bodies {
   Line, StationJson, calle_72, corridor_json, heroes, marly, on_c, on_caracas,
 }
 import ./helpers/people { manager, new_member, new_planner, with_key }
+import ./helpers/replies { shift_and_trips }
 import ./helpers/servers { with_a_to_b, with_caracas }
 
 with scenarios
@@ -175,19 +176,23 @@ test "of planners who ask for one name at the same time, just one gets it" {
   })
 }
 
-test "a route's trips are listed in pages" {
-  with_caracas(ann => {
-    _ = ann.post(
-      "/routes",
-      on_caracas.stopping_at(["calle-72", "marly"]).route("n1", 600, "23:40", "00:10"),
-    )
-    first_page = ann.get("/routes/n1/trips?limit=2")
-    expect first_page.int_at("trips.size") == 2 and first_page.int_at("next") == 2
-    expect ann.get("/routes/n1/trips?from=2").body
-      == `{"trips":[{"number":2,"stops":[`
-        + `{"station":"calle-72","bay":"1","arrives":"23:59:20","departs":"00:00:00+1"},`
-        + `{"station":"marly","bay":"1","arrives":"00:03:20+1","departs":"00:03:40+1"}]}],"next":null}`
-    expect ann.get("/routes/n1/trips?from=99").body == `{"trips":[],"next":null}`
+fn once_a_day(name: Str) -> Text { on_c.route(name, 86_400, "05:00", "05:00") }
+
+test "with 1,000 routes booked, another can be previewed, but only booked once one is canceled" {
+  with_a_to_b((_, ann) => {
+    for i in 0..1_000 {
+      expect ann.post("/routes", once_a_day("r{i}")).int_at("shift_seconds") == 30 * i
+    }
+
+    preview = ann.post("/previews", once_a_day("last"))
+    expect preview.status() == 200 and shift_and_trips(preview) == (30_000, 1)
+    refused = ann.post("/routes", once_a_day("last"))
+    expect refused.status() == 409 and refused.text_at("error") == "conflict"
+    expect refused.text_at("message") == "There are too many routes."
+
+    expect ann.delete("/routes/r7").status() == 204
+    booked = ann.post("/routes", once_a_day("last"))
+    expect booked.status() == 201 and booked.int_at("shift_seconds") == 210
   })
 }
 

@@ -1,8 +1,8 @@
 // Trying a route without booking it.
 import server/scenarios
 import ./helpers/bodies { a_to, on_c, on_caracas, on_d }
-import ./helpers/people { new_member, new_planner }
-import ./helpers/replies { shift_and_trips }
+import ./helpers/people { new_member, new_planner, rename }
+import ./helpers/replies { shift_and_bays, shift_and_trips }
 import ./helpers/servers { with_caracas, with_route_one }
 
 with scenarios
@@ -55,6 +55,19 @@ test "a preview of a replacement still meets the other routes" {
     expect ["headway_seconds", "shift_seconds", "trip_count"].map(
       it => refused.int_at("nearby.{it}")
     ) == [299, 0, 217]
+  })
+}
+
+test "a preview with periods shows a bay's new name, whether or not it replaces a route" {
+  with_route_one((marta, ann) => {
+    expect rename(marta).status() == 200
+    peaks = [("06:00", "09:00", 300), ("16:00", "19:00", 600)]
+    for (name, expected) in [("one", "0 north x"), ("two", "30 north x")] {
+      preview = ann.post("/previews", on_c.route_with_periods(name, peaks))
+      expect shift_and_bays(preview) == expected and preview.int_at("trip_count") == 54
+    }
+
+    expect ann.get("/routes/one").int_at("trip_count") == 216
   })
 }
 

@@ -4,7 +4,7 @@ import server/auth
 import server/http
 import server/members
 import server/saved_state
-import server/scenarios { Reply, TestClient, kill, power_loss, start }
+import server/scenarios { Reply, TestClient, as_user, kill, power_loss, start }
 import server/verbs { Verbs }
 import /src/access { manager_role }
 import /src/accounts
@@ -17,9 +17,9 @@ import /src/timetable { Timetable }
 import ./helpers/bodies {
   Line, StationJson, a_to, b_to_a, corridor_json, on_c, on_caracas, rename_json,
 }
-import ./helpers/people { manager, new_planner, rename, with_key }
+import ./helpers/people { log_in, logged_in, manager, new_planner, rename, with_key }
 import ./helpers/replies { expect_renamed, shift_and_bays }
-import ./helpers/servers { with_a_to_b, with_caracas }
+import ./helpers/servers { restart_naming, with_a_to_b, with_caracas }
 
 with scenarios
 
@@ -106,6 +106,56 @@ test "whatever fails, a timetable that was sent is kept, and a retry gets the sa
     }
 
     expect retries.map(reply => reply.int_at("shift_seconds")).sorted() == [0, 40]
+  })
+}
+
+test "a login and a logout run afresh when they're retried" {
+  with_a_to_b((_, _) => {
+    logins = List.filled_by(2, _ => log_in("ann", "ann password", key: "k1"))
+    expect logins[0].text_at("token") != logins[1].text_at("token")
+    sessions = logins.map(login => as_user("ann").with_login(login))
+    expect sessions.map(it => it.get("/routes").status()) == [200, 200]
+    for status in [204, 401] {
+      expect with_key(sessions[0], "k2").post("/logout", "").status() == status
+    }
+
+    kill()
+    start([])
+    expect sessions.map(it => it.get("/routes").status()) == [401, 200]
+  })
+}
+
+test "a refused cancellation runs afresh when it's retried, but only until it succeeds" {
+  with_a_to_b((marta, ann) => {
+    keyed = with_key(marta, "k1")
+    expect keyed.delete("/routes/one").status() == 404
+
+    expect ann.post("/routes", on_c.route("one")).status() == 201
+    expect keyed.delete("/routes/one").status() == 204
+    expect ann.get("/routes/one").status() == 404
+
+    booked = ann.post("/routes", on_c.route("one"))
+    expect booked.status() == 201 and keyed.delete("/routes/one").status() == 204
+    expect ann.get("/routes/one").body == booked.body
+  })
+}
+
+test "a replaced manager's retry books nothing, even once she's a planner" {
+  with_a_to_b((marta, _) => {
+    keyed = with_key(marta, "k1")
+    expect keyed.post("/routes", on_c.route("one")).status() == 201
+    restart_naming("luis")
+    expect keyed.post("/routes", on_c.route("one")).status() == 403
+
+    luis = logged_in("luis")
+    expect luis.put("/planners/marta", "").status() == 204
+    expect luis.get("/planners").json_at("planners")
+      == `[{"name":"marta","routes":["one"]},{"name":"ann","routes":[]}]`
+    expect marta.delete("/routes/one").status() == 204
+
+    retry = keyed.post("/routes", on_c.route("one"))
+    expect retry.status() == 409 and retry.text_at("error") == "role_lowered"
+    expect luis.get("/routes").json_at("routes") == "[]"
   })
 }
 
