@@ -101,24 +101,42 @@ test "only a manager renames a bay" {
     == "only a manager changes a corridor"
 }
 
+// The ways in which a change could fall short of a rename, or go beyond one.
+type Slip =
+  | leaves_a_corridor_behind
+  | moves_a_route_to_another_bay
+  | shifts_a_route
+  | gives_a_route_away
+  | cancels_a_route
+  | books_a_route
+  | leaves_the_old_name_free
+  | retires_another_name
+  | adds_a_corridor
+
+fn Slip.apply(self, edit state: State) {
+  match self {
+    :leaves_a_corridor_behind => {
+      state.corridors.put("twin", short_corridor())
+      state.routes.put("b2", Route { ..all_day_route(300, 30, ["1", "1"]), corridor: "twin" })
+    }
+    :moves_a_route_to_another_bay =>
+      _ = state.routes.update("b2", route => { route.calls[0].bay = "2" })
+    :shifts_a_route => _ = state.routes.update("b2", route => { route.schedule.shift = 31 })
+    :gives_a_route_away => _ = state.routes.update("b2", route => { route.planner = "marta" })
+    :cancels_a_route => state.routes.remove("b2")
+    :books_a_route =>
+      state.routes.put("b3", Route { ..all_day_route(300, 0, ["2", "2"]), planner: "marta" })
+    :leaves_the_old_name_free => state.retired_names.remove(("a", "1"))
+    :retires_another_name => state.retired_names.put(("a", "3"), ())
+    :adds_a_corridor => state.corridors.put("new", short_corridor())
+  }
+}
+
 test "a rename leaves no corridor or route behind, and does nothing else" {
-  slip = each(0..9)
+  slip = each(Slip.all)
   rule = broken_rule(with_shared_bays(), "marta", 2, state => {
     rename_first_bay(edit state)
-    match slip {
-      0 => {
-        state.corridors.put("twin", short_corridor())
-        state.routes.put("b2", Route { ..all_day_route(300, 30, ["1", "1"]), corridor: "twin" })
-      }
-      1 => _ = state.routes.update("b2", route => { route.calls[0].bay = "2" })
-      2 => _ = state.routes.update("b2", route => { route.schedule.shift = 31 })
-      3 => _ = state.routes.update("b2", route => { route.planner = "marta" })
-      4 => state.routes.remove("b2")
-      5 => state.routes.put("b3", Route { ..all_day_route(300, 0, ["2", "2"]), planner: "marta" })
-      6 => state.retired_names.remove(("a", "1"))
-      7 => state.retired_names.put(("a", "3"), ())
-      else => state.corridors.put("new", short_corridor())
-    }
+    slip.apply(edit state)
   })
 
   expect rule == only_renamed
