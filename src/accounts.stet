@@ -10,9 +10,9 @@ import server/rules
 import server/saved_state { Tx }
 import server/verbs { Verbs }
 import ./access { manager_role, planner_role, Manager }
-import ./kept_reply
 import ./paging { Wanted }
 import ./planner_list { PlannerList }
+import ./retry
 import ./state { database }
 
 pub fn add_routes(edit router: http.Router<Text>) {
@@ -32,7 +32,7 @@ pub fn add_routes(edit router: http.Router<Text>) {
 // server/members limits the rate of these two itself.
 fn join(_: Anyone<NoLimit>, request: Request) -> Response {
   members.sign_up_by_name(request, database) catch refusal {
-    if not (kept_reply.has_key(request) and names_a_member(request)) { fail refusal }
+    if not (retry.has_key(request) and names_a_member(request)) { fail refusal }
 
     // A reply with a token isn't kept, so a retry logs in, under the same limits on guessing.
     members.log_in_by_name(request, database) catch error.Error { status: 401, .. } { fail refusal }

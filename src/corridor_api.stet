@@ -6,8 +6,8 @@ import server/verbs { Verbs }
 import ./access { Manager }
 import ./bay_rename { BayRename }
 import ./corridor { Corridor, Name }
-import ./kept_reply
 import ./paging { Wanted }
+import ./retry
 import ./state { database, State }
 
 pub fn add_routes(edit router: http.Router<Text>) {
@@ -39,7 +39,7 @@ fn show(_: SignedIn<Text>, request: Request, name: Name) -> Corridor {
 }
 
 fn save(caller: Manager, request: Request, name: Name, corridor: Corridor) -> Response {
-  kept_reply.unpack(database.write(request, caller, (state, _) => {
+  retry.write(request, caller, (state, _) => {
     if refusal_if_stranding(state, name, corridor) is some(refusal) { return refusal }
     if state.first_retired_name(corridor) is some((station, bay)) {
       return http.json(409, json.encode(Renamed { station, bay }))
@@ -47,12 +47,12 @@ fn save(caller: Manager, request: Request, name: Name, corridor: Corridor) -> Re
 
     is_new = not state.corridors.has(name)
     state.corridors.put(name, corridor)
-    kept_reply.pack(http.json_of(if is_new { 201 } else { 200 }, corridor))
-  }))
+    http.json_of(if is_new { 201 } else { 200 }, corridor)
+  })
 }
 
 fn remove(caller: Manager, request: Request, name: Name) -> Response {
-  database.write(request, caller, (state, _) => {
+  retry.write(request, caller, (state, _) => {
     if not state.corridors.has(name) { fail error.not_found() }
     if refusal_if_stranding(state, name, none) is some(refusal) { return refusal }
     state.corridors.remove(name)
@@ -61,11 +61,11 @@ fn remove(caller: Manager, request: Request, name: Name) -> Response {
 }
 
 fn rename_bay(caller: Manager, request: Request, name: Name, rename: BayRename) -> Response {
-  kept_reply.unpack(database.write(request, caller, (state, _) => {
+  retry.write(request, caller, (state, _) => {
     rename.apply(edit state, name)
     renamed = state.corridors.get(name) else panic("a rename removes no corridor")
-    kept_reply.pack(http.json_of(200, renamed))
-  }))
+    http.json_of(200, renamed)
+  })
 }
 
 data Renamed is Json {

@@ -7,9 +7,9 @@ import server/verbs { Verbs }
 import ./access { Planner }
 import ./corridor { Name }
 import ./draft { Draft }
-import ./kept_reply
 import ./paging { PageSize, Wanted }
 import ./planning { Refusal, RouteRequest }
+import ./retry
 import ./route_body { RouteBody }
 import ./state { database, State }
 import ./timetable { NoRoom, Timetable, Trip }
@@ -27,8 +27,9 @@ pub fn add_routes(edit router: http.Router<Text>) {
   router.write("DELETE /routes/:name", cancel)
 }
 
+// This is apart from `book`, whose claims only hold once the body has been read.
 fn read_and_book(planner: Planner, request: Request, body: RouteBody) -> Response {
-  kept_reply.unpack(book(planner, request, body.request()))
+  book(planner, request, body.request())
 }
 
 fn book(planner: Planner, request: Request, asked: RouteRequest) -> Response {
@@ -41,34 +42,23 @@ fn book(planner: Planner, request: Request, asked: RouteRequest) -> Response {
       or any saved_state.Database.write returned reply { not reply.is_repeat }
   }
 
-  if first_reply(planner, request) is some(reply) { return reply }
+  if retry.first_reply(request, planner.caller) is some(reply) { return reply }
 
   // The first try may still be under way, so even a failure goes through a write.
   draft = database.read(request, state => Draft(state, planner.caller.id, asked)) catch e {
-    return database.write(request, planner.caller, (_, _) => fail e)
+    return retry.write(request, planner.caller, (_, _) => fail e)
   }
 
-  database.write(request, planner.caller, (state, tx) => {
+  retry.write(request, planner.caller, (state, tx) => {
     match draft.book(edit state, tx.user_id) {
-      :fits(route) => kept_reply.pack(http.json_of(201, Timetable(asked.name, route)))
+      :fits(route) => http.json_of(201, Timetable(asked.name, route))
       :no_room(refusal) => no_room(asked.name, refusal)
     }
   })
 }
 
-// Returns the stored reply if this request is a retry. A write that rolls back and refuses leaves
-// the key unused, and the request free to make another.
-fn first_reply(planner: Planner, request: Request) -> Response? {
-  if not kept_reply.has_key(request) { return none }
-  reply = database.write(request, planner.caller, (_, tx) => {
-    tx.rollback()
-    http.empty(404)
-  })
-
-  if reply.is_repeat { reply } else { none }
-}
-
-// Answers as `book` would, but saves nothing and doesn't mind if the name is taken.
+// Answers as `book` would, but saves nothing and doesn't mind if the name is taken. It ignores the
+// booked route of that name if the caller may cancel it, so that they can try a replacement.
 fn preview(planner: Planner, request: Request, body: RouteBody) -> Response {
   asked = body.request()
   (id, role) = (planner.caller.id, planner.caller.role)
@@ -129,7 +119,7 @@ fn list_trips(_: SignedIn<Text>, request: Request, name: Name, wanted: WantedTri
 }
 
 fn cancel(planner: Planner, request: Request, name: Name) -> Response {
-  database.write(request, planner.caller, (state, tx) => {
+  retry.write(request, planner.caller, (state, tx) => {
     if not access.may_cancel(tx.user_id, tx.role, error.found(state.routes.get(name))) {
       fail error.forbidden("only its planner or a manager can cancel a route")
     }

@@ -1,3 +1,4 @@
+import codec
 import json
 
 type Copies = Int where 0 <= it <= 100
@@ -14,4 +15,13 @@ test "a reply unpacks as it was, is no longer for being packed, and stays long o
   reply = unpack(packed)
   expect reply.status == 201 and reply.bytes() == body.bytes
   expect reply.get_header("content-type") == http.json(201, body).get_header("content-type")
+}
+
+test "a reply that an earlier release packed still unpacks" {
+  kept =
+    "0000002b1f8b08000000000000ff534a1c05a360148c8251300a46c1281805a360140c7aa004006c82208cba0b0000"
+  var packed = codec.from_hex(kept) else panic("it's in hex")
+  packed.grow_to(2_001, 0)
+  reply = unpack(http.bytes(201, "application/octet-stream", packed))
+  expect reply.bytes() == json.quote("a".repeat(3_000)).bytes
 }

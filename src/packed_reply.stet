@@ -1,7 +1,8 @@
-// The store keeps a write's reply in memory for a day, in case it's retried. So that long replies
-// don't fill that memory, a write returns its reply packed, and its handler then unpacks it.
+// The form in which `retry.write` has the store keep a long reply. Kept replies stay in memory for
+// a day, so they're compressed. They also outlast an upgrade, so the next release has to read this
+// form.
 import gzip
-import server/http { Request, Response }
+import server/http { Response }
 
 // The store keeps a reply of this size even when memory is half full.
 const max_short_size = 2_000
@@ -11,15 +12,12 @@ const max_size = 1 << 20
 
 const packed_type = "application/octet-stream"
 
-// A key that can't be read counts too, and is left for a write to refuse.
-pub fn has_key(request: Request) -> Bool {
-  (request.header("idempotency-key") is not none) catch _ { true }
-}
-
 pub fn pack(take reply: Response) -> Response {
   body = reply.bytes() else panic("a reply that's kept has no token")
   if body.size <= max_short_size { return reply }
   zipped = gzip.compress(body)
+
+  // The length comes first, so that `unpack` can tell the compressed body from any padding.
   var packed = List<u8>()
   packed.put_be32(u32(zipped.size))
   packed.extend(zipped)
