@@ -3,12 +3,14 @@ part of bay_rename
 
 // Any two buses that met after a rename would have met before it.
 proof fn a_rename_keeps_buses_apart(rename: BayRename, before: State, after: State) {
-  claim if rename.turns(before, after) and before.keeps_buses_apart() { after.keeps_buses_apart() }
+  claim if rename.describes(before, after) and before.keeps_buses_apart() {
+    after.keeps_buses_apart()
+  }
 
   prove every name: Text {
     every other_name: Text {
       every it: Meeting {
-        if rename.turns(before, after)
+        if rename.describes(before, after)
             and before.keeps_buses_apart()
             and after.routes.row(name) is some(route)
             and after.routes.row(other_name) is some(other)
