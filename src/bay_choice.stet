@@ -2,10 +2,11 @@
 part proofs/bay_choice
 
 import ./corridor { Name, Stop, Timing }
-import ./pattern { day, Headway, Pattern }
+import ./pattern { Pattern }
 import ./period { Change, Period, Periods }
-import ./schedule { Schedule, SecondOfDay }
+import ./schedule { Schedule }
 import ./second_set { SecondSet }
+import ./seconds { day, Headway, SecondOfDay }
 import ./series { Overlap, Series }
 import ./traffic { Booking, Traffic }
 
@@ -33,7 +34,7 @@ pub spec fn BayChoice.stands_for(self, stop: Stop, periods: Periods, traffic: Tr
     every schedule: Schedule {
       if change.gives(schedule.periods, periods) {
         @admits(change, schedule.shift)
-          == traffic.is_free(stop.station, @name, schedule.pattern(stop.timing))
+          == traffic.is_free(stop.station, @name, Pattern(schedule, stop.timing))
       }
     }
   }
@@ -61,12 +62,12 @@ pub fn BayChoice.new(name: Name, stop: Stop, periods: Periods, traffic: Traffic)
     every schedule: Schedule {
       if change.gives(schedule.periods, periods) {
         bay.admits(change, schedule.shift)
-          == traffic.is_free(stop.station, name, schedule.pattern(stop.timing))
+          == traffic.is_free(stop.station, name, Pattern(schedule, stop.timing))
       }
     }
   } by {
     if change.gives(schedule.periods, periods) {
-      misses_all_is_exact(blocked, schedule.pattern(stop.timing), bookings)
+      misses_all_is_exact(blocked, Pattern(schedule, stop.timing), bookings)
       prove barred[change.period].holds(schedule.shift) == any other in 0..periods.size {
         other != change.period
           and not misses(blocked[other], periods[other].headway, schedule.shift)

@@ -15,7 +15,7 @@ pub spec fn Obstacle.is_real(
   schedule: Schedule,
   traffic: Traffic,
 ) -> Bool {
-  pattern = schedule.pattern(stop.timing)
+  pattern = Pattern(schedule, stop.timing)
   is_own = @other.route == name and @other.pattern == pattern
   @station == stop.station
     and @collision.is_between(pattern, @other.pattern)
@@ -37,7 +37,7 @@ pub spec fn collides_by(
 ) -> Bool {
   any collision: Collision {
     collision.second <= second
-      and happens(collision, schedule.pattern(stop.timing), traffic.at(stop.station, bay))
+      and happens(collision, Pattern(schedule, stop.timing), traffic.at(stop.station, bay))
   }
 }
 
@@ -109,7 +109,7 @@ fn in_bay(name: Str, stop: Stop, bay: Name, schedule: Schedule, traffic: Traffic
   }
 
   station = stop.station
-  own = Booking { route: name, pattern: schedule.pattern(stop.timing) }
+  own = Booking { route: name, pattern: Pattern(schedule, stop.timing) }
   var obstacles = List<Obstacle>()
   if own.pattern.first_collision_with_itself() is some(collision) {
     obstacles.push(Obstacle { station, bay, collision, other: own })

@@ -5,14 +5,13 @@ part proofs/pattern
 import ./corridor { DwellSeconds, Timing }
 import ./period { Periods }
 import ./schedule { Schedule, TripId }
+import ./seconds { day }
 import ./series { Overlap, Series }
-
-pub const day = 86_400
-
-pub type Headway = Int where 1 <= it <= day
 
 // Every day, each of the schedule's buses holds the bay at this point in its trip.
 pub data Pattern { schedule: Schedule, timing: Timing }
+
+pub fn Pattern.new(schedule: Schedule, timing: Timing) -> Pattern { Pattern { schedule, timing } }
 
 // The buses of one of its periods.
 pub fn Pattern.series(self, at: Int) -> Series {

@@ -1,9 +1,10 @@
 import ./samples { schedule_of }
+import ./seconds { Headway }
 
 const timing = Timing { arrives_after: 0, dwell: 30 }
 
 fn pattern(headway: Headway, trips: Int) -> Pattern {
-  schedule_of([(0, (trips - 1) * headway + 1, headway)]).pattern(timing)
+  Pattern(schedule_of([(0, (trips - 1) * headway + 1, headway)]), timing)
 }
 
 test "a pattern collides with itself if its buses are too close, even across midnight" {
@@ -17,8 +18,8 @@ test "a pattern collides with itself if its buses are too close, even across mid
 
 test "a pattern collides with itself where its periods meet, unless a shift drops that trip" {
   periods = [(0, 610, 300), (610, 3_600, 600)]
-  expect schedule_of(periods, 10).pattern(timing).first_collision_with_itself() is none
-  expect schedule_of(periods, 9).pattern(timing).first_collision_with_itself() == Collision {
+  expect Pattern(schedule_of(periods, 10), timing).first_collision_with_itself() is none
+  expect Pattern(schedule_of(periods, 9), timing).first_collision_with_itself() == Collision {
     second: 619,
     trip: TripId { period: 1, index: 0 },
     other_day: 0,
@@ -27,7 +28,7 @@ test "a pattern collides with itself where its periods meet, unless a shift drop
 }
 
 test "a pattern's last period may collide with the next day's first" {
-  found = schedule_of([(100, 200, 300), (day + 71, day + 100, 300)]).pattern(timing)
+  found = Pattern(schedule_of([(100, 200, 300), (day + 71, day + 100, 300)]), timing)
   expect found.first_collision_with_itself() == Collision {
     second: 100,
     trip: TripId { period: 0, index: 0 },
@@ -37,10 +38,10 @@ test "a pattern's last period may collide with the next day's first" {
 }
 
 test "two patterns' first collision may be in any of their periods, and never in a break" {
-  peaks = schedule_of([(1_000, 2_000, 100), (5_000, 6_000, 100)]).pattern(timing)
-  expect schedule_of([(1_930, 4_971, 40)]).pattern(timing).first_collision(peaks) is none
+  peaks = Pattern(schedule_of([(1_000, 2_000, 100), (5_000, 6_000, 100)]), timing)
+  expect Pattern(schedule_of([(1_930, 4_971, 40)]), timing).first_collision(peaks) is none
 
-  night = schedule_of([(5_110, 5_111, 100), (day + 1_210, day + 1_211, 100)]).pattern(timing)
+  night = Pattern(schedule_of([(5_110, 5_111, 100), (day + 1_210, day + 1_211, 100)]), timing)
   expect night.first_collision(peaks)?.other_trip == TripId { period: 1, index: 1 }
   expect peaks.first_collision(night) == Collision {
     second: 1_210,

@@ -1,5 +1,5 @@
 // A part of a route's day in which its buses keep one headway.
-import ./pattern { day, Headway }
+import ./seconds { day, Headway }
 import ./series { TripCount }
 
 pub const max_periods = 12

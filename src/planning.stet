@@ -7,8 +7,9 @@ import ./corridor { Corridor, Name, Stop }
 import ./obstacle { first_obstacle, Obstacle }
 import ./period { Change, Periods }
 import ./route { Bus, Call, Route }
-import ./schedule { Schedule, SecondOfDay }
+import ./schedule { Schedule }
 import ./search { Fit, Search }
+import ./seconds { SecondOfDay }
 import ./state { State }
 import ./traffic { fits_among, Traffic }
 

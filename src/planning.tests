@@ -5,9 +5,9 @@ import time
 import ./bay_rename { BayRename }
 import ./chart { visits_of, Chart, Visit }
 import ./model { ModelFit, ModelPeriod, ModelRequest, ModelStation }
-import ./pattern { day }
 import ./route_body { ListedPeriod, ListedPeriods, RouteBody, TimeOrMidnight }
 import ./samples
+import ./seconds { day }
 import ./timetable { FirstCollision, NoRoom, Timetable }
 
 const hour = 3_600

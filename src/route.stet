@@ -1,7 +1,8 @@
 // A route as it's booked, and the check that it shares no bay with another bus.
 import ./corridor { Corridor, Name, Timing }
-import ./pattern { day, Collision }
+import ./pattern { Collision, Pattern }
 import ./schedule { Schedule, TripId }
+import ./seconds { day }
 
 // Every trip of a route makes the same calls, so it uses one bay at a station all day.
 pub data Call { station: Name, bay: Name, timing: Timing }
@@ -93,7 +94,7 @@ fn Route.is_clear_at(self, call: Call, other: Route) -> Bool {
   other_call = other.calls.first_where(it => it.station == call.station) else return true
   if other_call.bay != call.bay { return true }
 
-  (mine, theirs) = (@schedule.pattern(call.timing), other.schedule.pattern(other_call.timing))
+  (mine, theirs) = (Pattern(@schedule, call.timing), Pattern(other.schedule, other_call.timing))
   if mine.first_collision(theirs) is some(found) {
     prove meeting_of(found, call, other_call).happens(self, other)
     return false
@@ -112,7 +113,7 @@ pub fn Route.is_clear_of_itself(self) -> Bool {
   claim result == @avoids_itself()
 
   for call in @calls {
-    mine = @schedule.pattern(call.timing)
+    mine = Pattern(@schedule, call.timing)
     if mine.first_collision_with_itself() is some(found) {
       prove meeting_of(found, call, call).happens(self, self)
       return false
@@ -127,7 +128,7 @@ pub proof fn routes_meet_where_patterns_do(route: Route, other: Route) {
   claim route.avoids(other) == every call in route.calls {
     every other_call in other.calls {
       if call.station == other_call.station and call.bay == other_call.bay {
-        route.schedule.pattern(call.timing).avoids(other.schedule.pattern(other_call.timing))
+        Pattern(route.schedule, call.timing).avoids(Pattern(other.schedule, other_call.timing))
       }
     }
   }
@@ -135,8 +136,8 @@ pub proof fn routes_meet_where_patterns_do(route: Route, other: Route) {
   prove every it: Meeting {
     if it.happens(route, other) {
       collision_of(it).is_between(
-        route.schedule.pattern(it.call.timing),
-        other.schedule.pattern(it.other_call.timing),
+        Pattern(route.schedule, it.call.timing),
+        Pattern(other.schedule, it.other_call.timing),
       )
     }
   }
@@ -147,8 +148,8 @@ pub proof fn routes_meet_where_patterns_do(route: Route, other: Route) {
         if call.station == other_call.station
             and call.bay == other_call.bay
             and it.is_between(
-              route.schedule.pattern(call.timing),
-              other.schedule.pattern(other_call.timing),
+              Pattern(route.schedule, call.timing),
+              Pattern(other.schedule, other_call.timing),
             ) {
           meeting_of(it, call, other_call).happens(route, other)
         }
@@ -159,23 +160,23 @@ pub proof fn routes_meet_where_patterns_do(route: Route, other: Route) {
 
 pub proof fn a_route_meets_itself_where_a_pattern_does(route: Route) {
   claim route.avoids_itself()
-    == every call in route.calls { route.schedule.pattern(call.timing).avoids_itself() }
+    == every call in route.calls { Pattern(route.schedule, call.timing).avoids_itself() }
 
   prove every it: Meeting {
     if it.happens(route, route) and it.bus != it.other_bus {
-      not route.schedule.pattern(it.call.timing).avoids_itself()
+      not Pattern(route.schedule, it.call.timing).avoids_itself()
     }
   } by {
     prove collision_of(it)
-      .is_between(route.schedule.pattern(it.call.timing), route.schedule.pattern(it.call.timing))
+      .is_between(Pattern(route.schedule, it.call.timing), Pattern(route.schedule, it.call.timing))
   }
 
   prove every call in route.calls {
     every it: Collision {
       if it.has_two_buses()
           and it.is_between(
-            route.schedule.pattern(call.timing),
-            route.schedule.pattern(call.timing),
+            Pattern(route.schedule, call.timing),
+            Pattern(route.schedule, call.timing),
           ) {
         not route.avoids_itself()
       }

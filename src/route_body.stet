@@ -3,10 +3,9 @@ import error
 import json { Json }
 import time
 import ./corridor { Name }
-import ./pattern { day, Headway }
 import ./period { max_periods, Period, Periods }
 import ./planning { RouteRequest, StopNames }
-import ./schedule { Hours, SecondOfDay }
+import ./seconds { day, Headway, Hours, SecondOfDay }
 
 pub type ClockTime = time.TimeOfDay where it.ms == 0, "must be a whole second"
 pub type EndTime = TimeOrMidnight where it.clock.ms == 0, "must be a whole second"

@@ -1,10 +1,10 @@
 // Corridors and routes for the tests.
 import ./corridor { Corridor, Name, Station }
 import ./model { ModelStation }
-import ./pattern { Headway }
 import ./period { Period }
 import ./route { Call, Route }
-import ./schedule { Schedule, SecondOfDay }
+import ./schedule { Schedule }
+import ./seconds { Headway, SecondOfDay }
 
 pub fn short_corridor() -> Corridor {
   Corridor {

@@ -1,10 +1,7 @@
 // When a route's buses leave its first stop.
 import server/store
-import ./corridor { Timing }
-import ./pattern { day, Headway, Pattern }
 import ./period { Period, Periods }
-
-pub type SecondOfDay = Int where 0 <= it < day
+import ./seconds { day, Headway, Hours, SecondOfDay }
 
 // Every period is put back by the same `shift`, and each starts afresh.
 pub data Schedule { periods: Periods, shift: SecondOfDay }
@@ -65,9 +62,6 @@ pub fn Schedule.trip(self, number: Size) -> TripId? {
   none
 }
 
-// How these buses use their bay at a stop.
-pub fn Schedule.pattern(self, timing: Timing) -> Pattern { Pattern { schedule: self, timing } }
-
 pub Schedule is store.Row {
   version = 2
   fn upgrade(take old: ScheduleV1) -> Schedule {
@@ -82,13 +76,3 @@ data ScheduleV1 { hours: Hours, headway: Headway, shift: SecondOfDay }
   where shift < headway and shift < hours.length()
 
 pub ScheduleV1 is store.Row
-
-// Operating hours, which include the second `from` but not the second `until`. They run past
-// midnight if `until` is the earlier, and all day if the two are equal.
-pub data Hours { from: SecondOfDay, until: SecondOfDay }
-
-pub fn Hours.length(self) -> Int {
-  claim 1 <= result <= day and (@from + result) % day == @until
-
-  if @from < @until { @until - @from } else { @until + day - @from }
-}

@@ -4,11 +4,12 @@ part proofs/search
 
 import ./bay_choice { BayChoice }
 import ./corridor { Name, Stop, Timing }
-import ./pattern { least_shift, Headway }
+import ./pattern { least_shift, Pattern }
 import ./period { Change, Periods }
 import ./route { Call }
-import ./schedule { Schedule, SecondOfDay }
+import ./schedule { Schedule }
 import ./second_set { SecondSet }
+import ./seconds { Headway, SecondOfDay }
 import ./traffic { Traffic }
 
 const max_headway_change = 600

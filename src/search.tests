@@ -1,10 +1,10 @@
 import random
 import ./model { Model, ModelFit, ModelPeriod, ModelRequest, ModelStation }
 import ./obstacle { first_obstacle }
-import ./pattern { day }
 import ./period { Period }
 import ./route { Route }
 import ./samples { corridor_of }
+import ./seconds { day }
 
 // The model is slow, so a world has few trips. A busy one has short times around midnight, and the
 // other kind has long ones, with hours of up to a whole day.

@@ -1,7 +1,7 @@
 // Evenly spaced buses in one bay, and when two such series overlap. Times are in seconds from the
 // midnight that begins a service day, so those of a trip that runs past midnight are over `day`.
 import ./corridor { DwellSeconds }
-import ./pattern { day, Headway }
+import ./seconds { day, Headway }
 
 pub type TripCount = Int where 1 <= it <= day
 

@@ -1,10 +1,10 @@
 // How routes and refusals are shown to clients.
 import json { Json }
-import ./pattern { day }
 import ./period { Period }
 import ./planning { Refusal }
 import ./route { Bus, Call, Route }
 import ./schedule { Schedule, TripId }
+import ./seconds { day }
 
 // The second that a client would take this time to mean.
 pub spec fn second_of(time: [u8]) -> Int? {

@@ -16,7 +16,7 @@ pub spec data Listing { station: Name, bay: Name, booking: Booking }
 pub spec fn Listing.is_call(self, call: Call, schedule: Schedule) -> Bool {
   @station == call.station
     and @bay == call.bay
-    and @booking.pattern == schedule.pattern(call.timing)
+    and @booking.pattern == Pattern(schedule, call.timing)
 }
 
 pub spec fn Listing.is_of(self, route: Route) -> Bool {
@@ -68,7 +68,7 @@ pub fn Traffic.add(edit self, name: Str, route: Route) {
             and any done in route.calls[..at] { it.is_call(done, route.schedule) })
     }
 
-    pattern = route.schedule.pattern(call.timing)
+    pattern = Pattern(route.schedule, call.timing)
     booking = Booking { route: name, pattern }
     @by_bay.get_or_insert((call.station, call.bay), []).push(booking)
   }
@@ -85,7 +85,7 @@ pub spec fn Traffic.is_free(self, station: Str, bay: Str, pattern: Pattern) -> B
 
 // Whether buses on this schedule could use this bay all day, and never find another in it.
 pub spec fn Traffic.has_room_in(self, stop: Stop, bay: Str, schedule: Schedule) -> Bool {
-  pattern = schedule.pattern(stop.timing)
+  pattern = Pattern(schedule, stop.timing)
   pattern.avoids_itself() and @is_free(stop.station, bay, pattern)
 }
 
@@ -115,15 +115,15 @@ pub spec fn fits_among(route: Route, routes: Routes) -> Bool {
 pub proof fn agrees_with_the_clash_check(traffic: Traffic, routes: Routes, new_route: Route) {
   require traffic.lists(routes)
   claim fits_among(new_route, routes) == every call in new_route.calls {
-    new_route.schedule.pattern(call.timing).avoids_itself()
-      and traffic.is_free(call.station, call.bay, new_route.schedule.pattern(call.timing))
+    Pattern(new_route.schedule, call.timing).avoids_itself()
+      and traffic.is_free(call.station, call.bay, Pattern(new_route.schedule, call.timing))
   }
 
   route.a_route_meets_itself_where_a_pattern_does(new_route)
   prove every name: Text {
     if routes.row(name) is some(other) and not new_route.avoids(other) {
       any call in new_route.calls {
-        not traffic.is_free(call.station, call.bay, new_route.schedule.pattern(call.timing))
+        not traffic.is_free(call.station, call.bay, Pattern(new_route.schedule, call.timing))
       }
     }
   } by {
@@ -133,7 +133,7 @@ pub proof fn agrees_with_the_clash_check(traffic: Traffic, routes: Routes, new_r
         traffic.has(Listing {
           station: call.station,
           bay: call.bay,
-          booking: Booking { route: name, pattern: other.schedule.pattern(call.timing) },
+          booking: Booking { route: name, pattern: Pattern(other.schedule, call.timing) },
         })
       }
     }
@@ -142,7 +142,7 @@ pub proof fn agrees_with_the_clash_check(traffic: Traffic, routes: Routes, new_r
   prove every call in new_route.calls {
     every booking in traffic.at(call.station, call.bay) {
       if fits_among(new_route, routes) {
-        new_route.schedule.pattern(call.timing).avoids(booking.pattern)
+        Pattern(new_route.schedule, call.timing).avoids(booking.pattern)
       }
     }
   } by {

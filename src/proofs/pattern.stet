@@ -130,15 +130,15 @@ proof fn few_trips_avoid_each_other(pattern: Pattern) {
 }
 
 pub proof fn a_shorter_stop_is_no_worse(schedule: Schedule, shorter: Timing, longer: Timing) {
-  require shorter.dwell <= longer.dwell, schedule.pattern(longer).avoids_itself()
-  claim schedule.pattern(shorter).avoids_itself()
+  require shorter.dwell <= longer.dwell, Pattern(schedule, longer).avoids_itself()
+  claim Pattern(schedule, shorter).avoids_itself()
 
   prove every it: Collision {
-    if it.is_between(schedule.pattern(shorter), schedule.pattern(shorter)) {
+    if it.is_between(Pattern(schedule, shorter), Pattern(schedule, shorter)) {
       Collision {
         ..it,
         second: it.second + longer.arrives_after - shorter.arrives_after,
-      }.is_between(schedule.pattern(longer), schedule.pattern(longer))
+      }.is_between(Pattern(schedule, longer), Pattern(schedule, longer))
     }
   }
 }

@@ -26,11 +26,11 @@ proof fn has_room_is_exact(search: Search, change: Change, schedule: Schedule, l
   require every stop in search.stops { stop.timing.dwell <= longest.dwell }
   require any stop in search.stops { stop.timing == longest }
   claim search.traffic.has_room(search.asked_stops, schedule)
-    == (schedule.pattern(longest).avoids_itself()
+    == (Pattern(schedule, longest).avoids_itself()
       and every stop in search.stops { stop.admits(change, schedule.shift) })
 
   prove every stop in search.stops {
-    if schedule.pattern(longest).avoids_itself() { schedule.pattern(stop.timing).avoids_itself() }
+    if Pattern(schedule, longest).avoids_itself() { Pattern(schedule, stop.timing).avoids_itself() }
   } by {
     pattern.a_shorter_stop_is_no_worse(schedule, stop.timing, longest)
   }
@@ -47,6 +47,6 @@ proof fn first_choice_is_exact(
 ) {
   require choices.stands_for(stop, periods, traffic), change.gives(schedule.periods, periods)
   require choices.is_first_choice(call, change, schedule.shift)
-  require schedule.pattern(stop.timing).avoids_itself()
+  require Pattern(schedule, stop.timing).avoids_itself()
   claim traffic.is_first_choice(call, stop, schedule)
 }
