@@ -85,6 +85,8 @@ pub fn Search.fit(self) -> Fit? {
     every schedule: Schedule { schedule.periods != @periods or not @allows(schedule) }
   }
 
+  // The bays' sets are laid out to answer for one period's change of headway. So the route as it
+  // was asked for is searched as a change that gives a period the headway that it already has.
   @fit_with(Change { period: 0, headway: @periods[0].headway })
 }
 
@@ -202,7 +204,8 @@ pub fn Search.nearby_fit(self) -> (Change, Fit)? {
   best
 }
 
-// The order in which one period's headways are tried.
+// Orders the offers of different periods, with the nearest lowest. A lengthening comes just before
+// a shortening of as many seconds.
 fn Search.rank(self, change: Change) -> Int {
   proved require 0 <= change.period < @periods.size
 
