@@ -1,10 +1,12 @@
-// Who may do what. A higher role includes the lower ones, and anyone who joins starts at 0.
+// Who may do what. A higher role includes the lower ones, and anyone who joins starts as a plain
+// member.
 import server/http
 import server/members { Member, Members }
 import server/saved_state { Tx }
 import server/verbs
 import ./route { Route }
 
+pub const member_role = 0
 pub const planner_role = 1
 pub const manager_role = 2
 

@@ -4,26 +4,25 @@
 import cores
 import settings
 import system
-import server/auth
 import server/config
 import server/http
-import server/members
 import server/saved_state
 import ./access { manager_role }
-import ./accounts
 import ./corridor_api
+import ./handover
+import ./password_api
+import ./planner_api
 import ./route_api
+import ./session_api
 import ./state { database }
 
 fn add_routes(edit router: http.Router<Text>) {
-  accounts.add_routes(edit router)
+  session_api.add_routes(edit router)
+  password_api.add_routes(edit router)
+  planner_api.add_routes(edit router)
   corridor_api.add_routes(edit router)
   route_api.add_routes(edit router)
   router.health("/healthz", () => true)
-}
-
-fn sign_in(request: http.SignInRequest) -> auth.SignIn<Text> {
-  members.identify_caller(request, database.members())
 }
 
 fn main() {
@@ -41,13 +40,13 @@ fn main() {
 
   // A rename may rewrite every corridor and route in one change, which is up to 80 MB.
   with saved_state.Store = database.open(saved_state.Options { max_change_bytes: 128 << 20 }) {
-    accounts.appoint_manager()
+    handover.appoint_manager()
     cores.each(config.core_count(port), _ => {
       http.serve(
         host,
         port,
         http_config,
-        sign_in,
+        session_api.sign_in,
         http.coded_errors,
         add_routes,
         store: database.upkeep(),

@@ -1,17 +1,17 @@
 // Writes that are sent again under an `Idempotency-Key`. Joining is in retried_joins.tests.
 import tasks
-import server/auth
 import server/http
-import server/members
 import server/saved_state
 import server/scenarios { Reply, TestClient, as_user, kill, power_loss, start }
 import server/verbs { Verbs }
 import /src/access { manager_role }
-import /src/accounts
 import /src/corridor_api
 import /src/draft { Draft }
+import /src/handover
 import /src/main
+import /src/planner_api
 import /src/route_body { RouteBody }
+import /src/session_api
 import /src/state { database }
 import /src/timetable { Timetable }
 import ./helpers/bodies {
@@ -236,7 +236,8 @@ test "a long reply is sent again as it was, even after a crash" {
 
 // An older release didn't pack its replies.
 fn add_older_routes(edit router: http.Router<Text>) {
-  accounts.add_routes(edit router)
+  session_api.add_routes(edit router)
+  planner_api.add_routes(edit router)
   corridor_api.add_routes(edit router)
   router.write("POST /routes", (by: access.Planner, request: http.Request, body: RouteBody) => {
     database.write(request, by.caller, (state, tx) => {
@@ -247,20 +248,16 @@ fn add_older_routes(edit router: http.Router<Text>) {
   })
 }
 
-fn sign_in_as_before(request: http.SignInRequest) -> auth.SignIn<Text> {
-  members.identify_caller(request, database.members())
-}
-
 fn either_release() -> u8 {
   if Env.get("RELEASE") != "older" { return main.main() }
   {
     with saved_state.Store = database.open() {
-      accounts.appoint_manager()
+      handover.appoint_manager()
       http.serve(
         "127.0.0.1",
         8090,
         http.Config { staff_role: manager_role },
-        sign_in_as_before,
+        session_api.sign_in,
         http.coded_errors,
         add_older_routes,
         store: database.upkeep(),
