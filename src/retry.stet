@@ -1,7 +1,7 @@
 // Writes that may be sent again under an `Idempotency-Key`. The store keeps the reply of one that
 // succeeds for a day, and gives it to a retry.
 import server/http { Request, Response }
-import server/saved_state { Author, Tx }
+import server/saved_state { Author }
 import ./packed_reply
 import ./state { database, State }
 

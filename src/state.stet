@@ -98,7 +98,7 @@ pub State is saved_state.Stored {
 
   fn add_to_change(_before: State, edit after: State, edit _tx: Tx) { after.revision += 1 }
 
-  // Every rule is checked on every change. The two that use `keeps_rule` are also proved of every
+  // Each rule is checked as the server runs. The two that use `keeps_rule` are also proved of every
   // handler, since they follow from just which rows it edits. The rest use `guard_rule`. An honest
   // request can break the two limits, and the others rest on facts that a proof of one change
   // doesn't have, such as the caller's role or what an earlier search found.
